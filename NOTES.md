@@ -1,0 +1,18 @@
+# Notes
+
+## Open questions about the spec
+- **What are the cooperative's rules for number words?** The spec doesn't list them. The server uses the standard ones: *mười lăm*, *hai mươi mốt*, *hai mươi tư*, *hai mươi lăm*, *một trăm linh năm*. Each changed word has a clip of its own, so a speaker can be recorded with *lẻ* for *linh*, *nhăm* for *lăm* or *bốn* for *tư*. A native speaker should listen to the sentences before they're recorded.
+- **What is "space"?** It's taken to be how many clips a speaker can queue for one sentence, and not seconds of sound.
+- **Where do the schedule and each speaker's clips come from?** A press carries neither, so the front desk enters them over TCP. Whoever changes a speaker's clips has to tell the desk.
+- **Should a press be signed?** The spec has a speaker send only a number and a button, so anyone who can reach the UDP port can hear any therapist's times and rooms. Nothing about customers is stored.
+- **How far ahead is "next"?** Therapists check their day, so it's the rest of today and all of tomorrow.
+- **Is an appointment that has begun still "next"?** Only during its first minute. After that the room and break buttons tell of it, and the next button tells of the one after.
+
+## Rules that must always hold
+1. My speaker is never asked to play a clip that it doesn't have, or more clips than it can hold.
+2. The time that I hear is the time in the schedule, to the minute, and the room is the room.
+3. However short the sentence, I still hear the time and the room.
+4. I'm never told of a canceled appointment, or of somebody else's.
+5. I'm never told that I'm free, or told of a later appointment, when an earlier one is waiting.
+6. I'm never booked for two appointments at once.
+7. Once the desk has been told OK, the change isn't lost, and only the desk can make one.

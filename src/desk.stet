@@ -1,0 +1,54 @@
+// Handles one connection from the front desk. A change gets its reply only once it's on disk.
+import error
+import net
+import server/listener
+import server/rules
+import ./commands { Command }
+import ./local_time { Minute }
+import ./refusal { Refusal }
+import ./state { database, State }
+
+const max_line_size = 4096
+
+pub const options: listener.Options = listener.Options {
+  idle_timeout: 10m,
+  request_read_timeout: 30s,
+  shutdown_timeout: 4s,
+}
+
+pub fn handle_connection(edit connection: listener.Connection) {
+  loop {
+    connection.mark_idle()  // A shutdown doesn't wait for a connection that is between requests.
+    line = connection.read_line(max_line_size)
+    reply = run(commands.parse(line)) catch e {
+      match e {
+        // The client may be speaking another protocol, so its later lines mustn't run as commands.
+        Refusal(:unknown) => return connection.send("ERR unknown\n")
+        Refusal(reason) => "ERR {reason.name}"
+        error.Error(failure) => {
+          Log.line("can't save a change: {failure}")
+          return connection.send("ERR down\n")
+        }
+      }
+    }
+
+    connection.send("{reply}\n")
+  }
+}
+
+// The protocol has no message for the end of a connection.
+pub fn send_goodbye(_socket: net.Conn, _reason: listener.EndReason) {}
+
+fn run(command: Command) -> Text {
+  match command {
+    :book(therapist, appointment) => {
+      save((state, now) => state.schedule.book(therapist, appointment, now))
+    }
+  }
+}
+
+// Makes one change, of which nothing is kept if `apply` fails.
+fn save(apply: pure fn(edit State, Minute) fails Refusal uses nothing) -> Text {
+  database.change(rules.no_caller(), (state, tx) => apply(edit state, local_time.minute_of(tx.now)))
+  "OK"
+}

@@ -1,0 +1,35 @@
+// Time as the cooperative's wall clock shows it. Vietnam is seven hours ahead of UTC all year.
+import time
+
+pub const minutes_per_day = 1440
+const minutes_ahead_of_utc = 7 * 60
+
+// Minutes since 1970-01-01 00:00 in Vietnam. The range has room for any Moment.
+pub type Minute = Int where -10_000_000_000 <= it <= 10_000_000_000
+
+// Drops the seconds, as a clock does.
+pub fn minute_of(moment: Moment) -> Minute { moment.ms().floor_div(60_000) + minutes_ahead_of_utc }
+
+// Reads a date such as 2027-03-01, and returns its first minute.
+pub fn parse_date(text: Str) -> Minute? {
+  (try time.Date.parse(text)).day_number() * minutes_per_day
+}
+
+// Reads a date and a time such as 14:30.
+pub fn parse(date: Str, clock: Str) -> Minute? {
+  if clock.size != 5 or clock[2] != ':' { return none }
+  hour = try clock.bytes[..2].parse_digits(10)
+  minute = try clock.bytes[3..].parse_digits(10)
+  if hour >= 24 or minute >= 60 { return none }
+  (try parse_date(date)) + Int(hour) * 60 + Int(minute)
+}
+
+expect parse("1970-01-02", "00:01") == 1441
+expect parse("2027-03-01", each("24:00", "12:60", "9:30", "09:30:00", "+9:30", "09.30", "")) is none
+expect parse("2027-02-29", "09:30") is none
+
+test "Vietnam's day begins at 17:00 UTC" {
+  before = time.parse("2027-03-01T16:59:59Z") else panic("that's a time")
+  expect minute_of(before) == parse("2027-03-01", "23:59")
+  expect minute_of(before + 1s) == parse("2027-03-02", "00:00")
+}

@@ -1,0 +1,48 @@
+// Every therapist's appointments. One is known by its therapist and the minute that it starts.
+import server/store
+import ./local_time { Minute, minutes_per_day }
+import ./refusal { Refusal }
+
+const max_bookings = 1_000_000
+const max_length = minutes_per_day
+
+pub type Therapist = Int where 1 <= it <= 65_535
+pub type Room = Int where 1 <= it <= 999
+pub type Length = Int where 1 <= it <= max_length  // in minutes
+
+pub data Appointment { start: Minute, length: Length, room: Room }
+
+// The first minute that's free again.
+pub fn Appointment.end(self) -> Int { @start + @length }
+
+data Booking { length: Length, room: Room }
+
+pub type Schedule {
+  bookings: store.Table<(Int, Int), Booking> = store.Table(max_rows: max_bookings),
+}
+
+pub Schedule is store.Tables
+
+pub fn Schedule.new() -> Schedule { Schedule {} }
+
+// Returns the therapist's appointments that take up any minute in `from..to`.
+pub fn Schedule.during(self, therapist: Therapist, from: Int, to: Int) -> List<Appointment> {
+  var found = List<Appointment>()
+  for row in @bookings.all().after((therapist, from - max_length)).before((therapist, to)) {
+    (_, start) = row.key()
+    booking = row.value()
+    if start + booking.length > from {
+      found.push(Appointment { start, length: booking.length, room: booking.room })
+    }
+  }
+
+  found
+}
+
+pub fn Schedule.book(edit self, therapist: Therapist, appointment: Appointment, now: Minute) {
+  Appointment { start, length, room } = appointment
+  if appointment.end() <= now { fail Refusal.past }
+  if not @during(therapist, start, appointment.end()).is_empty() { fail Refusal.overlap }
+  if @bookings.size() >= max_bookings { fail Refusal.full }
+  @bookings.put((therapist, start), Booking { length, room })
+}

@@ -1,0 +1,24 @@
+fn hour_at(start: Minute) -> Appointment { Appointment { start, length: 60, room: 3 } }
+
+test "appointments may touch, but not overlap" {
+  var schedule = Schedule()
+  schedule.book(7, hour_at(600), 0)
+  expect schedule.book(7, hour_at(each(541, 600, 659)), 0) fails :overlap
+  schedule.book(7, hour_at(540), 0)
+  schedule.book(7, hour_at(660), 0)
+  schedule.book(8, hour_at(600), 0)
+  expect schedule.during(7, 600, 661) == [hour_at(600), hour_at(660)]
+}
+
+test "the longest appointment holds its last minute" {
+  var schedule = Schedule()
+  schedule.book(7, Appointment { start: 0, length: 1440, room: 3 }, 0)
+  expect schedule.book(7, hour_at(1439), 0) fails :overlap
+  schedule.book(7, hour_at(1440), 0)
+}
+
+test "an appointment can be booked until it's over" {
+  var schedule = Schedule()
+  expect schedule.book(7, hour_at(600), 660) fails :past
+  schedule.book(7, hour_at(600), 659)
+}

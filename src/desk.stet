@@ -1,6 +1,8 @@
 // Handles one connection from the front desk. A change gets its reply only once it's on disk.
 import error
 import net
+import server/auth_throttle
+import server/config
 import server/listener
 import server/rules
 import ./commands { Command }
@@ -16,7 +18,8 @@ pub const options: listener.Options = listener.Options {
   shutdown_timeout: 4s,
 }
 
-pub fn handle_connection(edit connection: listener.Connection) {
+pub fn handle_connection(edit connection: listener.Connection, tokens: config.Tokens) {
+  if not sign_in(edit connection, tokens) { return }
   loop {
     connection.mark_idle()  // A shutdown doesn't wait for a connection that is between requests.
     line = connection.read_line(max_line_size)
@@ -34,6 +37,24 @@ pub fn handle_connection(edit connection: listener.Connection) {
 
     connection.send("{reply}\n")
   }
+}
+
+// The first line has to be `SIGNIN token`.
+fn sign_in(edit connection: listener.Connection, tokens: config.Tokens) -> Bool {
+  connection.mark_idle()
+  line = connection.read_line(max_line_size).utf8_lossy()
+  outcome = match line.words().list() {
+    ["SIGNIN", token] => auth_throttle.verify_token_text(connection.socket, token, tokens)
+    else => :invalid
+  }
+
+  connection.send(match outcome {
+    :valid(_) => "OK\n"
+    :invalid => "ERR denied\n"
+    :try_later => "ERR later\n"
+  })
+
+  outcome is :valid(_)
 }
 
 // The protocol has no message for the end of a connection.

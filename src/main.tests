@@ -1,12 +1,14 @@
 // These tests run the real main on a simulated network, disk and clock. Each starts on 2027-03-01,
 // just after 16:00 in Vietnam.
 import tasks
-import server/scenarios { power_loss, set_disk_fault, start, write_bytes }
+import server/scenarios { close, power_loss, set_disk_fault, start, write_bytes }
 
 with scenarios
 
+const token = "0123456789abcdef0123456789abcdef"
+
 fn with_server(scenario: fn()) {
-  scenarios.run(main, settings: ["--desk", "127.0.0.1:8090"], scenario)
+  scenarios.run(main, settings: ["DESK_TOKENS=lan:{token}", "--desk", "127.0.0.1:8090"], scenario)
 }
 
 // Sends a line on the named connection, which stays open. Returns the reply, which is empty if
@@ -15,29 +17,48 @@ fn send(connection: Str, line: Str) -> Text {
   write_bytes(connection, "{line}\n", 10s).bytes().utf8_lossy().trim_end()
 }
 
+// Signs in on a new connection for one command.
+fn from_desk(line: Str, connection: Str = "desk") -> Text {
+  signed_in = send(connection, "SIGNIN {token}")
+  reply = if signed_in == "OK" { send(connection, line) } else { signed_in }
+  close(connection)
+  reply
+}
+
+test "nothing is run for a client that hasn't signed in" {
+  with_server(() => {
+    booking = "BOOK 7 2027-03-01 17:00 60 3"
+    first_line = each(booking, "SIGNIN", "SIGNIN lan", "SIGNIN {token}0")
+    reply = write_bytes("stranger", "{first_line}\n{booking}\n", 1s)
+    expect reply.bytes() == "ERR denied\n"
+    expect reply.is_closed()
+    expect from_desk(booking) == "OK"
+  })
+}
+
 test "a booking survives a power failure" {
   with_server(() => {
-    expect send("before", "BOOK 7 2027-03-01 15:00 60 3") == "ERR past"
-    expect send("before", "BOOK 7 2027-03-01 17:00 60 3") == "OK"
+    expect from_desk("BOOK 7 2027-03-01 15:00 60 3") == "ERR past"
+    expect from_desk("BOOK 7 2027-03-01 17:00 60 3") == "OK"
     power_loss()
     start([])
-    expect send("after", "BOOK 7 2027-03-01 17:30 60 4") == "ERR overlap"
+    expect from_desk("BOOK 7 2027-03-01 17:30 60 4") == "ERR overlap"
   })
 }
 
 test "a booking that can't be saved isn't confirmed" {
   with_server(() => {
     set_disk_fault(:full)
-    expect send("first", "BOOK 7 2027-03-01 17:00 60 3") == "ERR down"
+    expect from_desk("BOOK 7 2027-03-01 17:00 60 3") == "ERR down"
     set_disk_fault(:ok)
-    expect send("second", "BOOK 7 2027-03-01 17:00 60 3") == "OK"
+    expect from_desk("BOOK 7 2027-03-01 17:00 60 3") == "OK"
   })
 }
 
 test "when desks book the same therapist at once, only one succeeds" {
   with_server(() => {
     replies = simulate(only: [], () => {
-      tasks.map_index(3, i => send("desk-{i}", "BOOK 7 2027-03-01 17:0{i} 60 3"))
+      tasks.map_index(3, i => from_desk("BOOK 7 2027-03-01 17:0{i} 60 3", "desk-{i}"))
     })
 
     expect replies.sorted() == ["ERR overlap", "ERR overlap", "OK"]
@@ -46,9 +67,10 @@ test "when desks book the same therapist at once, only one succeeds" {
 
 test "a line that isn't a command closes the connection, and the lines after it aren't run" {
   with_server(() => {
-    reply = write_bytes("stranger", "HELLO\nBOOK 7 2027-03-01 17:00 60 3\n", 1s)
+    expect send("lost", "SIGNIN {token}") == "OK"
+    reply = write_bytes("lost", "HELLO\nBOOK 7 2027-03-01 17:00 60 3\n", 1s)
     expect reply.bytes() == "ERR unknown\n"
     expect reply.is_closed()
-    expect send("desk", "BOOK 7 2027-03-01 17:00 60 3") == "OK"
+    expect from_desk("BOOK 7 2027-03-01 17:00 60 3") == "OK"
   })
 }

@@ -3,7 +3,11 @@ import ./local_time { Minute }
 import ./refusal { Refusal }
 import ./schedule { Appointment, Length, Room, Therapist }
 
-pub type Command = book(Therapist, Appointment)
+pub type Command =
+  | book(Therapist, Appointment)
+  | cancel(Therapist, start: Minute)
+  | move(from: Therapist, start: Minute, to: Therapist, Appointment)
+  | list(Therapist, midnight: Minute)
 
 pub fn parse(line: [u8]) -> Command fails Refusal {
   text = line.utf8() else fail :unknown
@@ -11,6 +15,15 @@ pub fn parse(line: [u8]) -> Command fails Refusal {
     ["BOOK", who, date, clock, length, room] => {
       :book(parse_therapist(who), parse_appointment(date, clock, length, room))
     }
+    ["CANCEL", who, date, clock] => :cancel(parse_therapist(who), parse_start(date, clock))
+    ["MOVE", old_who, old_date, old_clock, who, date, clock, length, room] => :move(
+      parse_therapist(old_who),
+      parse_start(old_date, old_clock),
+      parse_therapist(who),
+      parse_appointment(date, clock, length, room),
+    )
+    ["LIST", who, date] =>
+      :list(parse_therapist(who), local_time.parse_date(date) else fail :invalid)
     else => fail :unknown
   }
 }

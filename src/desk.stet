@@ -8,6 +8,7 @@ import server/rules
 import ./commands { Command }
 import ./local_time { Minute }
 import ./refusal { Refusal }
+import ./schedule { Appointment, Listed }
 import ./state { database, State }
 
 const max_line_size = 4096
@@ -65,7 +66,24 @@ fn run(command: Command) -> Text {
     :book(therapist, appointment) => {
       save((state, now) => state.schedule.book(therapist, appointment, now))
     }
+    :cancel(therapist, start) => save((state, _) => state.schedule.cancel(therapist, start))
+    :move(from, start, to, appointment) => save((state, now) => {
+      state.schedule.cancel(from, start)
+      state.schedule.book(to, appointment, now)
+    })
+    :list(therapist, midnight) => listing(database.state().schedule.list_day(therapist, midnight))
   }
+}
+
+fn listing(day: [Listed]) -> Text {
+  var reply = "OK {day.size}"
+  for listed in day {
+    Appointment { start, length, room } = listed.appointment
+    status = if listed.is_canceled { "canceled" } else { "booked" }
+    reply.add("\n{local_time.clock_text(start)} {length} {room} {status}")
+  }
+
+  reply
 }
 
 // Makes one change, of which nothing is kept if `apply` fails.

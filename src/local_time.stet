@@ -24,6 +24,13 @@ pub fn parse(date: Str, clock: Str) -> Minute? {
   (try parse_date(date)) + Int(hour) * 60 + Int(minute)
 }
 
+// Writes the time of day, as in 14:30.
+pub fn clock_text(minute: Minute) -> Text {
+  of_day = minute.floor_mod(minutes_per_day)
+  "{(of_day / 60).zero_pad(2)}:{(of_day % 60).zero_pad(2)}"
+}
+
+expect clock_text(1440 + 9 * 60 + 5) == "09:05"
 expect parse("1970-01-02", "00:01") == 1441
 expect parse("2027-03-01", each("24:00", "12:60", "9:30", "09:30:00", "+9:30", "09.30", "")) is none
 expect parse("2027-02-29", "09:30") is none

@@ -74,3 +74,31 @@ test "a line that isn't a command closes the connection, and the lines after it 
     expect from_desk("BOOK 7 2027-03-01 17:00 60 3") == "OK"
   })
 }
+
+test "the desk cancels and moves appointments, and a refused move changes nothing" {
+  with_server(() => {
+    for clock in ["17:00", "18:00", "19:00"] {
+      expect from_desk("BOOK 7 2027-03-01 {clock} 60 3") == "OK"
+    }
+
+    expect from_desk("CANCEL 7 2027-03-01 17:00") == "OK"
+    expect from_desk("MOVE 7 2027-03-01 17:00 8 2027-03-01 17:00 60 3") == "ERR canceled"
+    expect from_desk("MOVE 7 2027-03-01 18:00 7 2027-03-01 18:30 60 3") == "ERR overlap"
+    expect from_desk("MOVE 7 2027-03-01 19:00 7 2027-03-01 19:00 90 4") == "OK"
+    expect from_desk("LIST 7 2027-03-01")
+      == "OK 3\n17:00 60 3 canceled\n18:00 60 3 booked\n19:00 90 4 booked"
+  })
+}
+
+// This runs many times, with a crash, a power loss or a bad disk at each write in turn.
+test "whatever fails, a move happens whole or not at all, and a confirmed one is kept" {
+  with_server(() => {
+    expect from_desk("BOOK 7 2027-03-01 17:00 60 3") == "OK"
+    reply = simulate(() => from_desk("MOVE 7 2027-03-01 17:00 7 2027-03-01 17:30 60 4"))
+
+    day = from_desk("LIST 7 2027-03-01")
+    was_saved = day == "OK 2\n17:00 60 3 canceled\n17:30 60 4 booked"
+    was_dropped = day == "OK 1\n17:00 60 3 booked"
+    expect was_saved or (was_dropped and reply != "OK")
+  })
+}

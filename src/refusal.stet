@@ -1,7 +1,9 @@
 // Why the desk's command wasn't carried out. It's sent as `ERR` and the case's name.
 pub type Refusal =
-  | unknown  // The line isn't a command.
-  | invalid  // A number, a date or a time is misspelled or out of range.
-  | past     // The appointment would be over already.
-  | overlap  // The therapist has another appointment then.
-  | full     // The schedule has no room for another row.
+  | unknown   // The line isn't a command.
+  | invalid   // A number, a date or a time is misspelled or out of range.
+  | past      // The appointment would be over already.
+  | overlap   // The therapist has another appointment then.
+  | missing   // No appointment starts then.
+  | canceled  // The appointment has been canceled already.
+  | full      // The schedule has no room for another row.

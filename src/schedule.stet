@@ -15,7 +15,12 @@ pub data Appointment { start: Minute, length: Length, room: Room }
 // The first minute that's free again.
 pub fn Appointment.end(self) -> Int { @start + @length }
 
-data Booking { length: Length, room: Room }
+// A canceled booking is kept, so that the desk can still see it, until another takes its start.
+data Booking { length: Length, room: Room, is_canceled: Bool = false }
+
+fn Booking.at(self, start: Minute) -> Appointment {
+  Appointment { start, length: @length, room: @room }
+}
 
 pub type Schedule {
   bookings: store.Table<(Int, Int), Booking> = store.Table(max_rows: max_bookings),
@@ -25,18 +30,27 @@ pub Schedule is store.Tables
 
 pub fn Schedule.new() -> Schedule { Schedule {} }
 
-// Returns the therapist's appointments that take up any minute in `from..to`.
+// Returns the therapist's appointments that take up any minute in `from..to`, apart from
+// canceled ones.
 pub fn Schedule.during(self, therapist: Therapist, from: Int, to: Int) -> List<Appointment> {
   var found = List<Appointment>()
   for row in @bookings.all().after((therapist, from - max_length)).before((therapist, to)) {
     (_, start) = row.key()
     booking = row.value()
-    if start + booking.length > from {
-      found.push(Appointment { start, length: booking.length, room: booking.room })
-    }
+    if not booking.is_canceled and start + booking.length > from { found.push(booking.at(start)) }
   }
 
   found
+}
+
+pub data Listed { appointment: Appointment, is_canceled: Bool }
+
+// Returns all that start on the day that begins at `midnight`, in order.
+pub fn Schedule.list_day(self, therapist: Therapist, midnight: Minute) -> List<Listed> {
+  rows = @bookings.all().from((therapist, midnight)).before((therapist, midnight + minutes_per_day))
+  rows.to_list().map((((_, start), booking)) => {
+    Listed { appointment: booking.at(start), is_canceled: booking.is_canceled }
+  })
 }
 
 pub fn Schedule.book(edit self, therapist: Therapist, appointment: Appointment, now: Minute) {
@@ -45,4 +59,10 @@ pub fn Schedule.book(edit self, therapist: Therapist, appointment: Appointment, 
   if not @during(therapist, start, appointment.end()).is_empty() { fail Refusal.overlap }
   if @bookings.size() >= max_bookings { fail Refusal.full }
   @bookings.put((therapist, start), Booking { length, room })
+}
+
+pub fn Schedule.cancel(edit self, therapist: Therapist, start: Minute) {
+  booking = @bookings.get((therapist, start)) else fail Refusal.missing
+  if booking.is_canceled { fail Refusal.canceled }
+  @bookings.put((therapist, start), Booking { ..booking, is_canceled: true })
 }

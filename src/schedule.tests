@@ -22,3 +22,26 @@ test "an appointment can be booked until it's over" {
   expect schedule.book(7, hour_at(600), 660) fails :past
   schedule.book(7, hour_at(600), 659)
 }
+
+test "a canceled appointment is still listed, but frees its time" {
+  var schedule = Schedule()
+  schedule.book(7, hour_at(600), 0)
+  expect schedule.cancel(7, 601) fails :missing
+  expect schedule.cancel(8, 600) fails :missing
+  schedule.cancel(7, 600)
+  expect schedule.cancel(7, 600) fails :canceled
+  expect schedule.list_day(7, 0) == [Listed { appointment: hour_at(600), is_canceled: true }]
+
+  again = hour_at(each(570, 600))
+  schedule.book(7, again, 0)
+  expect schedule.during(7, 0, 1440) == [again]
+}
+
+test "a day's list runs from midnight to midnight" {
+  var schedule = Schedule()
+  for start in [2880, 2879, 1440, 1439] {
+    schedule.book(7, Appointment { start, length: 1, room: 3 }, 0)
+  }
+
+  expect schedule.list_day(7, 1440).map(listed => listed.appointment.start) == [1440, 2879]
+}

@@ -16,3 +16,8 @@
 5. I'm never told that I'm free, or told of a later appointment, when an earlier one is waiting.
 6. I'm never booked for two appointments at once.
 7. Once the desk has been told OK, the change isn't lost, and only the desk can make one.
+
+## Other rules
+- Two therapists may be booked into one room at once, since a room may have several beds.
+- A canceled appointment stays in the desk's list until another is booked for the same therapist and minute.
+- Booking a therapist forgets their appointments that started more than 90 days ago.

@@ -5,6 +5,7 @@ import ./refusal { Refusal }
 
 const max_bookings = 1_000_000
 const max_length = minutes_per_day
+const history_minutes = 90 * minutes_per_day
 
 pub type Therapist = Int where 1 <= it <= 65_535
 pub type Room = Int where 1 <= it <= 999
@@ -57,8 +58,16 @@ pub fn Schedule.book(edit self, therapist: Therapist, appointment: Appointment, 
   Appointment { start, length, room } = appointment
   if appointment.end() <= now { fail Refusal.past }
   if not @during(therapist, start, appointment.end()).is_empty() { fail Refusal.overlap }
+  @forget_before(therapist, now - history_minutes)
   if @bookings.size() >= max_bookings { fail Refusal.full }
   @bookings.put((therapist, start), Booking { length, room })
+}
+
+// Without this, the table would fill up for good after some years.
+fn Schedule.forget_before(edit self, therapist: Therapist, cutoff: Int) {
+  for key in @bookings.all().under(therapist).before((therapist, cutoff)).keys() {
+    @bookings.remove(key)
+  }
 }
 
 pub fn Schedule.cancel(edit self, therapist: Therapist, start: Minute) {

@@ -45,3 +45,15 @@ test "a day's list runs from midnight to midnight" {
 
   expect schedule.list_day(7, 1440).map(listed => listed.appointment.start) == [1440, 2879]
 }
+
+test "a booking forgets that therapist's appointments from over 90 days ago" {
+  var schedule = Schedule()
+  for therapist in [6, 7, 8] {
+    for start in [540, 600] { schedule.book(therapist, hour_at(start), 0) }
+  }
+
+  now = 600 + 90 * 1440
+  schedule.book(7, hour_at(now), now)
+  expect schedule.during(7, 0, 1440) == [hour_at(600)]
+  expect schedule.during(each(6, 8), 0, 1440) == [hour_at(540), hour_at(600)]
+}

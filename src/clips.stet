@@ -1,0 +1,25 @@
+// The recordings that a speaker may have. Speakers know a clip by its number, so never change or
+// reuse one.
+pub table Clip | number: u8 | words: Str {
+  zero         | 0          | "không"
+  one          | 1          | "một"
+  two          | 2          | "hai"
+  three        | 3          | "ba"
+  four         | 4          | "bốn"
+  five         | 5          | "năm"
+  six          | 6          | "sáu"
+  seven        | 7          | "bảy"
+  eight        | 8          | "tám"
+  nine         | 9          | "chín"
+  ten          | 10         | "mười"
+  tens         | 11         | "mươi"
+  hundred      | 12         | "trăm"
+  no_tens      | 13         | "linh"
+  final_one    | 14         | "mốt"
+  final_four   | 15         | "tư"
+  final_five   | 16         | "lăm"
+}
+
+pub fn transcript(clips: [Clip]) -> Text { clips.map(clip => Text(clip.words)).join(" ") }
+
+expect Clip.all.map(clip => Int(clip.number)) == List.filled_by(Clip.all.size, i => i)

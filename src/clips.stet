@@ -18,6 +18,17 @@ pub table Clip | number: u8 | words: Str {
   final_one    | 14         | "mốt"
   final_four   | 15         | "tư"
   final_five   | 16         | "lăm"
+  oclock       | 17         | "giờ"
+  hours        | 18         | "tiếng"
+  minutes      | 19         | "phút"
+  half         | 20         | "rưỡi"
+  morning      | 21         | "sáng"
+  midday       | 22         | "trưa"
+  afternoon    | 23         | "chiều"
+  evening      | 24         | "tối"
+  night        | 25         | "đêm"
+  today        | 26         | "nay"
+  tomorrow     | 27         | "mai"
 }
 
 pub fn transcript(clips: [Clip]) -> Text { clips.map(clip => Text(clip.words)).join(" ") }

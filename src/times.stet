@@ -1,0 +1,64 @@
+// Times of day and lengths of time, in Vietnamese.
+import ./clips { Clip }
+import ./local_time { minutes_per_day }
+import ./numbers
+import ./style { Style }
+
+// Minutes since today began, up to the end of tomorrow.
+pub type Time = Int where 0 <= it < 2 * minutes_per_day
+
+// A number of minutes from now until a Time.
+pub type Wait = Int where 1 <= it < 2 * minutes_per_day
+
+type Hour = Int where 0 <= it < 24
+type Minutes = Int where 0 <= it < 60
+
+// The hour after midnight is "không giờ sáng", since "mười hai giờ đêm mai" could be either end of
+// tomorrow.
+table part_of_day(hour: Hour) -> Clip {
+  0..=10  => :morning
+  11..=12 => :midday
+  13..=17 => :afternoon
+  18..=21 => :evening
+  22..=23 => :night
+}
+
+// Every style says the part of the day, and "mai" for tomorrow, or the time would be ambiguous.
+pub fn say_time(time: Time, style: Style) -> List<Clip> {
+  hour = time % minutes_per_day / 60
+  var clips = numbers.say(if hour > 12 { hour - 12 } else { hour }, style.numbers)
+  clips.push(:oclock)
+  clips += say_minutes_past(hour, time % 60, style)
+  clips.push(part_of_day(hour))
+  if time >= minutes_per_day { clips.push(:tomorrow) } else if style is :full { clips.push(:today) }
+  clips
+}
+
+fn say_minutes_past(hour: Hour, minutes: Minutes, style: Style) -> List<Clip> {
+  if minutes == 0 { return [] }
+  if minutes == 30 and hour != 0 and style is not :full { return [:half] }
+  var clips = numbers.say(minutes, style.numbers)
+
+  // A single digit is easy to miss without "phút".
+  if style is :full or minutes < 10 { clips.push(:minutes) }
+  clips
+}
+
+pub fn say_wait(wait: Wait, style: Style) -> List<Clip> {
+  hours = wait / 60
+  minutes = wait % 60
+  var clips = List<Clip>()
+  if hours > 0 {
+    clips += numbers.say(hours, style.numbers)
+    clips.push(:hours)
+  }
+
+  if hours > 0 and minutes == 30 and style is not :full {
+    clips.push(:half)
+  } else if minutes > 0 {
+    clips += numbers.say(minutes, style.numbers)
+    clips.push(:minutes)
+  }
+
+  clips
+}

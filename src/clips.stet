@@ -1,34 +1,48 @@
 // The recordings that a speaker may have. Speakers know a clip by its number, so never change or
 // reuse one.
-pub table Clip | number: u8 | words: Str {
-  zero         | 0          | "không"
-  one          | 1          | "một"
-  two          | 2          | "hai"
-  three        | 3          | "ba"
-  four         | 4          | "bốn"
-  five         | 5          | "năm"
-  six          | 6          | "sáu"
-  seven        | 7          | "bảy"
-  eight        | 8          | "tám"
-  nine         | 9          | "chín"
-  ten          | 10         | "mười"
-  tens         | 11         | "mươi"
-  hundred      | 12         | "trăm"
-  no_tens      | 13         | "linh"
-  final_one    | 14         | "mốt"
-  final_four   | 15         | "tư"
-  final_five   | 16         | "lăm"
-  oclock       | 17         | "giờ"
-  hours        | 18         | "tiếng"
-  minutes      | 19         | "phút"
-  half         | 20         | "rưỡi"
-  morning      | 21         | "sáng"
-  midday       | 22         | "trưa"
-  afternoon    | 23         | "chiều"
-  evening      | 24         | "tối"
-  night        | 25         | "đêm"
-  today        | 26         | "nay"
-  tomorrow     | 27         | "mai"
+pub table Clip     | number: u8 | words: Str {
+  zero             | 0          | "không"
+  one              | 1          | "một"
+  two              | 2          | "hai"
+  three            | 3          | "ba"
+  four             | 4          | "bốn"
+  five             | 5          | "năm"
+  six              | 6          | "sáu"
+  seven            | 7          | "bảy"
+  eight            | 8          | "tám"
+  nine             | 9          | "chín"
+  ten              | 10         | "mười"
+  tens             | 11         | "mươi"
+  hundred          | 12         | "trăm"
+  no_tens          | 13         | "linh"
+  final_one        | 14         | "mốt"
+  final_four       | 15         | "tư"
+  final_five       | 16         | "lăm"
+  oclock           | 17         | "giờ"
+  hours            | 18         | "tiếng"
+  minutes          | 19         | "phút"
+  half             | 20         | "rưỡi"
+  morning          | 21         | "sáng"
+  midday           | 22         | "trưa"
+  afternoon        | 23         | "chiều"
+  evening          | 24         | "tối"
+  night            | 25         | "đêm"
+  today            | 26         | "nay"
+  tomorrow         | 27         | "mai"
+  room             | 28         | "phòng"
+  at_time          | 29         | "lúc"
+  in_place         | 30         | "ở"
+  to               | 31         | "đến"
+  appointment      | 32         | "hẹn"
+  next_appointment | 33         | "lịch hẹn tiếp theo"
+  yours_is         | 34         | "của bạn là"
+  you              | 35         | "bạn"
+  please           | 36         | "mời"
+  remaining        | 37         | "còn"
+  resting          | 38         | "được nghỉ"
+  more             | 39         | "nữa"
+  busy             | 40         | "đang có hẹn"
+  no_appointment   | 41         | "hôm nay và ngày mai không còn lịch hẹn nào nữa"
 }
 
 pub fn transcript(clips: [Clip]) -> Text { clips.map(clip => Text(clip.words)).join(" ") }

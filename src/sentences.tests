@@ -1,0 +1,37 @@
+import ./clips { transcript }
+
+const quarter_to_three = 14 * 60 + 45
+
+fn in_each_style(answer: Answer) -> List<Text> {
+  Style.all.map(style => transcript(say(answer, style)))
+}
+
+expect in_each_style(:next(quarter_to_three, 21)) == [
+  "lịch hẹn tiếp theo của bạn là lúc hai giờ bốn mươi lăm phút chiều nay ở phòng hai mươi mốt",
+  "lịch hẹn tiếp theo lúc hai giờ bốn mươi lăm chiều phòng hai mươi mốt",
+  "hẹn hai giờ bốn lăm chiều phòng hai mốt",
+]
+
+expect in_each_style(:go_to(1440 + 8 * 60 + 30, 105)) == [
+  "mời bạn đến phòng một trăm linh năm lúc tám giờ ba mươi phút sáng mai",
+  "đến phòng một trăm linh năm lúc tám giờ rưỡi sáng mai",
+  "phòng một trăm linh năm lúc tám giờ rưỡi sáng mai",
+]
+
+expect in_each_style(:rest(25, 19 * 60, 3)) == [
+  "bạn còn được nghỉ hai mươi lăm phút nữa lịch hẹn tiếp theo của bạn là lúc bảy giờ tối nay ở phòng ba",
+  "còn được nghỉ hai mươi lăm phút nữa lịch hẹn tiếp theo lúc bảy giờ tối phòng ba",
+  "còn hai lăm phút nữa hẹn bảy giờ tối phòng ba",
+]
+
+expect in_each_style(:busy(11 * 60 + 15, 4)) == [
+  "bạn đang có hẹn ở phòng bốn đến mười một giờ mười lăm phút trưa nay",
+  "đang có hẹn ở phòng bốn đến mười một giờ mười lăm trưa",
+  "đang có hẹn phòng bốn đến mười một giờ mười lăm trưa",
+]
+
+expect transcript(say(:free, each(Style.all))) == "hôm nay và ngày mai không còn lịch hẹn nào nữa"
+
+test "a briefer style never takes more clips" (answer: Answer) {
+  expect say(answer, :briefest).size <= say(answer, :short).size <= say(answer, :full).size
+}

@@ -1,0 +1,38 @@
+// What one pocket speaker can play, and which phrasing it gets.
+import ./clips { Clip }
+import ./sentences { Answer }
+import ./style { Style }
+
+// How many clips a speaker can queue for one sentence.
+pub type Space = Int where 1 <= it <= 255
+
+// The size of the longest sentence in the briefest style.
+const ample_space = 21
+
+// `installed` has the clips' numbers.
+pub data Speaker { space: Space, installed: Set<u8> }
+
+fn Speaker.can_play(self, sentence: [Clip]) -> Bool {
+  sentence.size <= @space and sentence.all(clip => @installed.has(clip.number))
+}
+
+// Returns the fullest phrasing that this speaker can play. If there's none, it says nothing, since
+// part of a sentence could be heard as another time or room.
+pub fn Speaker.phrase(self, answer: Answer) -> List<Clip>? {
+  for style in Style.all {
+    sentence = sentences.say(answer, style)
+    if @can_play(sentence) { return sentence }
+  }
+
+  none
+}
+
+// The briefest style does without these.
+fn is_optional(clip: Clip) -> Bool {
+  clip is :today | :in_place | :next_appointment | :yours_is | :you | :please | :resting
+}
+
+// Returns true if this speaker is sure to have a phrasing for every answer.
+pub fn Speaker.is_complete(self) -> Bool {
+  @space >= ample_space and Clip.all.all(clip => is_optional(clip) or @installed.has(clip.number))
+}

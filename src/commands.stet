@@ -1,13 +1,18 @@
 // Parses the lines that the front desk sends. README.md lists them.
+import ./buttons { Button }
+import ./clips { Clip }
 import ./local_time { Minute }
 import ./refusal { Refusal }
 import ./schedule { Appointment, Length, Room, Therapist }
+import ./speakers { Space, Speaker }
 
 pub type Command =
   | book(Therapist, Appointment)
   | cancel(Therapist, start: Minute)
   | move(from: Therapist, start: Minute, to: Therapist, Appointment)
   | list(Therapist, midnight: Minute)
+  | set_speaker(Therapist, Speaker)
+  | hear(Therapist, Button)
 
 pub fn parse(line: [u8]) -> Command fails Refusal {
   text = line.utf8() else fail :unknown
@@ -24,6 +29,12 @@ pub fn parse(line: [u8]) -> Command fails Refusal {
     )
     ["LIST", who, date] =>
       :list(parse_therapist(who), local_time.parse_date(date) else fail :invalid)
+    ["SPEAKER", who, space, installed] => {
+      :set_speaker(parse_therapist(who), parse_speaker(space, installed))
+    }
+    ["HEAR", who, button] => {
+      :hear(parse_therapist(who), Button.from_number(parse_number(button)) else fail :invalid)
+    }
     else => fail :unknown
   }
 }
@@ -45,6 +56,32 @@ fn parse_appointment(date: Str, clock: Str, length: Str, room: Str) -> Appointme
     room: Room.of(parse_number(room)) else fail :invalid,
   }
 }
+
+// `ranges` lists clips' numbers, as in 0-19,21,30-41.
+fn parse_speaker(space: Str, ranges: Str) -> Speaker fails Refusal {
+  var installed = Set<u8>()
+  for range in ranges.split(',') {
+    (low, high) = range.cut('-')
+    first = parse_clip_number(low)
+    last = parse_clip_number(high else low)
+    if first > last { fail :invalid }
+    for number in first..=last { installed.add(number) }
+  }
+
+  Speaker { space: Space.of(parse_number(space)) else fail :invalid, installed }
+}
+
+fn parse_clip_number(word: Str) -> u8 fails Refusal {
+  number = parse_number(word)
+  Clip.all.first_where(clip => clip.number == number)?.number else fail :invalid
+}
+
+expect parse("SPEAKER 7 12 0-2,9,1")
+  == :set_speaker(7, Speaker { space: 12, installed: Set.of([u8(0), 1, 2, 9]) })
+
+expect parse("SPEAKER 7 12 {each("3-2", "0-42", "1,", "-1", "1-2-3", "all")}") fails :invalid
+expect parse("SPEAKER 7 {each(0, 256)} 0-41") fails :invalid
+expect parse("HEAR 7 {each(0, 4)}") fails :invalid
 
 expect parse("BOOK 7 1970-01-01 10:00 60 204")
   == :book(7, Appointment { start: 600, length: 60, room: 204 })

@@ -5,11 +5,12 @@ import server/auth_throttle
 import server/config
 import server/listener
 import server/rules
+import ./clips
 import ./commands { Command }
 import ./local_time { Minute }
 import ./refusal { Refusal }
 import ./schedule { Appointment, Listed }
-import ./state { database, State }
+import ./state { database, Reply, State }
 
 const max_line_size = 4096
 
@@ -72,6 +73,21 @@ fn run(command: Command) -> Text {
       state.schedule.book(to, appointment, now)
     })
     :list(therapist, midnight) => listing(database.state().schedule.list_day(therapist, midnight))
+    :set_speaker(therapist, speaker) => {
+      saved = save((state, _) => state.speakers.put(therapist, speaker))
+      if speaker.is_complete() { saved } else { "{saved} partial" }
+    }
+    :hear(therapist, button) => {
+      preview(database.state().reply(therapist, button, local_time.minute_of(Clock.now())))
+    }
+  }
+}
+
+fn preview(reply: Reply) -> Text {
+  match reply {
+    :say(sentence) => "OK {clips.transcript(sentence)}"
+    :cannot_say => "ERR cannot_say"
+    :no_speaker => "ERR no_speaker"
   }
 }
 

@@ -102,3 +102,17 @@ test "whatever fails, a move happens whole or not at all, and a confirmed one is
     expect was_saved or (was_dropped and reply != "OK")
   })
 }
+
+test "the desk registers a speaker, and reads what it would say" {
+  with_server(() => {
+    expect from_desk("BOOK 7 2027-03-01 16:25 60 3") == "OK"
+    expect from_desk("HEAR 7 3") == "ERR no_speaker"
+    expect from_desk("SPEAKER 7 21 0-41") == "OK"
+    expect from_desk("HEAR 7 2")
+      == "OK mời bạn đến phòng ba lúc bốn giờ hai mươi lăm phút chiều nay"
+    expect from_desk("SPEAKER 7 13 0-41") == "OK partial"
+    expect from_desk("HEAR 7 3") == "OK còn hai lăm phút nữa hẹn bốn giờ hai lăm chiều phòng ba"
+    expect from_desk("SPEAKER 7 21 0-15,17-41") == "OK partial"
+    expect from_desk("HEAR 7 3") == "ERR cannot_say"
+  })
+}

@@ -1,9 +1,16 @@
 // What the server keeps on disk.
 import server/saved_state
 import server/store
-import ./schedule { Schedule }
+import ./buttons { Button }
+import ./clips { Clip }
+import ./local_time { Minute }
+import ./schedule { Schedule, Therapist }
+import ./speakers { Speaker }
 
-pub type State { pub schedule: Schedule = Schedule() }
+pub type State {
+  pub schedule: Schedule = Schedule(),
+  pub speakers: store.Table<Int, Speaker> = store.Table(),  // by their owners' numbers
+}
 
 pub State is store.Tables
 
@@ -13,3 +20,11 @@ pub State is saved_state.Stored {
 }
 
 pub const database = saved_state.Database<State>.new()
+
+pub type Reply = say(List<Clip>) | cannot_say | no_speaker
+
+pub fn State.reply(self, therapist: Therapist, button: Button, now: Minute) -> Reply {
+  speaker = @speakers.get(therapist) else return :no_speaker
+  answer = buttons.answer(@schedule, therapist, button, now)
+  :say(speaker.phrase(answer) else return :cannot_say)
+}

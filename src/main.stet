@@ -1,6 +1,7 @@
-// DESK_TOKENS=name:token,… schedule-button --desk HOST:PORT [--data DIR]
+// DESK_TOKENS=name:token,… schedule-button --listen HOST:PORT --desk HOST:PORT [--data DIR]
 //
-// Keeps a massage cooperative's schedule, which the front desk edits over TCP.
+// Answers the buttons of therapists' pocket speakers over UDP, from a schedule that the front desk
+// edits over TCP.
 import cli
 import net
 import system
@@ -9,14 +10,25 @@ import server/config
 import server/listener
 import server/saved_state
 import ./desk
+import ./presses
 import ./state { database }
 
 data Options is cli.Cli {
-  desk: net.Address,  // where the front desk connects, over TCP
-  data: cli.File?,    // the folder that holds the schedule (data by default)
+  listen: net.Address,  // where speakers send their presses, over UDP
+  desk: net.Address,    // where the front desk connects, over TCP
+  data: cli.File?,      // the folder that holds the schedule (data by default)
+}
+
+// A server that could no longer hear the speakers mustn't look healthy, so it exits.
+fn serve_speakers(socket: net.Socket) {
+  presses.serve(socket)
+  if tasks.is_canceled() { return }
+  Log.line("the speakers' socket failed")
+  tasks.quit(1)
 }
 
 fn serve(options: Options, tokens: config.Tokens) {
+  socket = net.listen_udp(options.listen.host, options.listen.port)
   has_listened = listener.serve(
     options.desk.host,
     options.desk.port,
@@ -24,6 +36,7 @@ fn serve(options: Options, tokens: config.Tokens) {
     port => Console.line("listening on {options.desk.line_with_port(port)}"),
     connection => desk.handle_connection(edit connection, tokens),
     desk.send_goodbye,
+    background: () => serve_speakers(socket),
   )
   if not has_listened { tasks.quit(1) }
 }

@@ -1,14 +1,22 @@
 // These tests run the real main on a simulated network, disk and clock. Each starts on 2027-03-01,
 // just after 16:00 in Vietnam.
 import tasks
-import server/scenarios { close, power_loss, set_disk_fault, start, write_bytes }
+import server/scenarios {
+  checkpoint, close, move_clock, power_loss, send_sigterm, set_disk_fault, start, udp_connect_to,
+  wait, write_bytes,
+}
+import ./clips { Clip, transcript }
 
 with scenarios
 
 const token = "0123456789abcdef0123456789abcdef"
 
 fn with_server(scenario: fn()) {
-  scenarios.run(main, settings: ["DESK_TOKENS=lan:{token}", "--desk", "127.0.0.1:8090"], scenario)
+  scenarios.run(
+    main,
+    settings: ["DESK_TOKENS=lan:{token}", "--listen", "127.0.0.1:7000", "--desk", "127.0.0.1:8090"],
+    scenario,
+  )
 }
 
 // Sends a line on the named connection, which stays open. Returns the reply, which is empty if
@@ -114,5 +122,120 @@ test "the desk registers a speaker, and reads what it would say" {
     expect from_desk("HEAR 7 3") == "OK còn hai lăm phút nữa hẹn bốn giờ hai lăm chiều phòng ba"
     expect from_desk("SPEAKER 7 21 0-15,17-41") == "OK partial"
     expect from_desk("HEAR 7 3") == "ERR cannot_say"
+  })
+}
+
+// Sends a datagram from the named speaker, and returns the one that comes back, if any.
+fn exchange(bytes: [u8], speaker: Str = "speaker") -> List<u8> {
+  udp_connect_to(speaker, 7000)
+  write_bytes(speaker, bytes, 1s).bytes()
+}
+
+// Presses a button, and returns the words that the speaker plays.
+fn hear(therapist: u8, button: u8, speaker: Str = "speaker") -> Text {
+  reply = exchange(['P', button, 0, therapist, 1, 2], speaker)
+  expect reply.starts_with(['R', button, 0, therapist, 1, 2, 0])
+  transcript(reply[7..].map(number => Clip.all[number]))
+}
+
+const at_half_past_four = "lịch hẹn tiếp theo lúc bốn giờ rưỡi chiều phòng ba"
+const at_six = "lịch hẹn tiếp theo lúc sáu giờ tối phòng mười lăm"
+
+// Therapist 7's speaker has no clip for "nay", so it uses the short style for today.
+fn book_evening() {
+  expect from_desk("SPEAKER 7 30 0-25,27-41") == "OK"
+  expect from_desk("BOOK 7 2027-03-01 16:30 60 3") == "OK"
+  expect from_desk("BOOK 7 2027-03-01 18:00 45 15") == "OK"
+}
+
+test "each button is answered as the afternoon goes by" {
+  with_server(() => {
+    book_evening()
+    expect hear(7, 1) == at_half_past_four
+    expect hear(7, 2) == "đến phòng ba lúc bốn giờ rưỡi chiều"
+    expect hear(7, 3) == "còn được nghỉ ba mươi phút nữa {at_half_past_four}"
+
+    move_clock(40m)
+    expect hear(7, 1) == at_six
+    expect hear(7, 2) == "đang có hẹn ở phòng ba đến năm giờ rưỡi chiều"
+
+    move_clock(3h)
+    expect hear(7, 3) == "hôm nay và ngày mai không còn lịch hẹn nào nữa"
+  })
+}
+
+test "a repeated press doesn't announce what's been canceled, even after a power failure" {
+  with_server(() => {
+    book_evening()
+    expect hear(7, 1) == at_half_past_four
+    expect from_desk("CANCEL 7 2027-03-01 16:30") == "OK"
+    expect hear(7, 1) == at_six
+    power_loss()
+    start([])
+    expect hear(7, 1) == at_six
+  })
+}
+
+test "speakers that ask during a move hear the old time or the new, and never a gap" {
+  with_server(() => {
+    book_evening()
+    at_five = "lịch hẹn tiếp theo lúc năm giờ chiều phòng bốn"
+    (reply, heard) = simulate(
+      only: [],
+      () => tasks.all(
+        () => from_desk("MOVE 7 2027-03-01 16:30 7 2027-03-01 17:00 60 4"),
+        () => tasks.map_index(2, i => List.filled_by(3, _ => hear(7, 1, "speaker-{i}"))),
+      ),
+    )
+    expect reply == "OK"
+    expect heard.flatten().all(words => words == at_half_past_four or words == at_five)
+    expect hear(7, 1) == at_five
+  })
+}
+
+test "a speaker isn't kept waiting by a slow disk, and hears only what's saved" {
+  with_server(() => {
+    book_evening()
+    set_disk_fault(:slow(3s))
+    (reply, heard) = tasks.all(
+      () => from_desk("CANCEL 7 2027-03-01 16:30"),
+      () => {
+        wait(1s)
+        hear(7, 1)
+      },
+    )
+    expect reply == "OK" and heard == at_half_past_four
+    expect hear(7, 1) == at_six
+  })
+}
+
+test "a speaker that's unknown, or can't say the answer, gets a status and no clips" {
+  with_server(() => {
+    expect exchange(['P', 1, 0, 7, 0, 9]) == ['R', 1, 0, 7, 0, 9, 2]
+    expect from_desk("SPEAKER 7 30 0-40") == "OK partial"
+    expect exchange(['P', 1, 0, 7, 0, 9]) == ['R', 1, 0, 7, 0, 9, 1]
+  })
+}
+
+test "a datagram that isn't a press gets no reply, and doesn't hold up the next" {
+  with_server(() => {
+    book_evening()
+    for bytes in [
+      "P", "P\x01\0\x07\0", "P\x01\0\x07\0\0\0", "R\x01\0\x07\0\0", "P\x04\0\x07\0\0",
+      "P\x01\0\0\0\0",
+    ] {
+      expect exchange(bytes).is_empty()
+    }
+
+    expect hear(7, 1) == at_half_past_four
+  })
+}
+
+test "a shutdown doesn't wait for an idle desk" {
+  with_server(() => {
+    expect send("desk", "SIGNIN {token}") == "OK"
+    since = checkpoint()
+    send_sigterm()
+    expect since.exit_codes() == [0] and checkpoint().at - since.at < 1000
   })
 }

@@ -1,0 +1,80 @@
+#!/usr/bin/env python3
+"""Runs the built server on real sockets, with the busiest schedule that one therapist can have."""
+import contextlib
+import datetime
+import os
+import socket
+import struct
+import subprocess
+import time
+
+ADDRESS = ("127.0.0.1", int(os.environ["PORT"]))
+TOKEN = os.urandom(16).hex()
+THERAPIST = 65535
+ROOM_999 = [28, 9, 12, 9, 11, 9]  # phòng chín trăm chín mươi chín
+NO_APPOINTMENT = [41]
+
+
+@contextlib.contextmanager
+def running_server():
+    address = "%s:%d" % ADDRESS
+    server = subprocess.Popen(
+        [os.environ["PROGRAM"], "--listen", address, "--desk", address],
+        env={**os.environ, "DESK_TOKENS": f"desk:{TOKEN}"},
+        stdout=subprocess.PIPE,
+    )
+    try:
+        assert server.stdout.readline().startswith(b"listening")
+        yield server
+    finally:
+        server.kill()
+        server.wait()
+
+
+def from_desk(*commands):
+    with socket.create_connection(ADDRESS, timeout=30) as connection:
+        replies = connection.makefile()
+        for command in [f"SIGNIN {TOKEN}", *commands]:
+            connection.sendall(f"{command}\n".encode())
+            reply = replies.readline()
+            assert reply == "OK\n", (command, reply)
+
+
+def press(speaker, button, tag):
+    """Returns the clips to play."""
+    request = struct.pack(">cBHH", b"P", button, THERAPIST, tag)
+    speaker.sendto(request, ADDRESS)
+    reply = speaker.recv(512)
+    assert reply[:7] == b"R" + request[1:] + b"\0", reply
+    return list(reply[7:])
+
+
+speaker = socket.socket(socket.AF_INET, socket.SOCK_DGRAM)
+speaker.settimeout(5)
+
+# One appointment a minute for two days, from ten minutes ahead.
+now = datetime.datetime.now(datetime.timezone(datetime.timedelta(hours=7)))
+starts = [f"{now + datetime.timedelta(minutes=10 + i):%Y-%m-%d %H:%M}" for i in range(2880)]
+
+with running_server():
+    from_desk(f"SPEAKER {THERAPIST} 255 0-41")
+    from_desk(*[f"BOOK {THERAPIST} {start} 1 999" for start in starts])
+
+    began = time.monotonic()
+    for tag in range(500):
+        for junk in [b"", b"junk!!", bytes(9000)]:
+            speaker.sendto(junk, ADDRESS)
+        assert press(speaker, 3, tag)[-6:] == ROOM_999
+    elapsed = time.monotonic() - began
+    assert elapsed < 20, f"500 presses among junk took {elapsed:.1f} s"
+
+    from_desk(*[f"CANCEL {THERAPIST} {start}" for start in starts])
+
+# That server was killed, and the next one has to know of every cancellation.
+with running_server() as server:
+    for button in [1, 2, 3]:
+        assert press(speaker, button, 1000 + button) == NO_APPOINTMENT
+    server.terminate()
+    assert server.wait(10) == 0
+
+print(f"500 presses among junk took {elapsed:.2f} s")

@@ -1,5 +1,6 @@
 // Vietnamese number words, some of which change with their neighbors.
 import ./clips { Clip }
+import ./hearing { Ear, listen, with_number }
 
 type Digit = Int where 0 <= it <= 9
 pub type Sayable = Int where 0 <= it <= 999
@@ -29,6 +30,10 @@ table last_word(tens: Digit, ones: Digit) -> Clip {
 }
 
 pub fn say(n: Sayable, form: Form) -> List<Clip> {
+  claim every ear: Ear {
+    if ear.number == 0 { listen(ear, result) == with_number(ear, n) }
+  }
+
   if n < 100 { return say_below_hundred(n, form) }
   rest = n % 100
   if rest == 0 { return [digit(n / 100), :hundred] }
@@ -41,6 +46,9 @@ pub fn say(n: Sayable, form: Form) -> List<Clip> {
 
 fn say_below_hundred(n: Int, form: Form) -> List<Clip> {
   require 0 <= n < 100
+  claim every ear: Ear {
+    if ear.number.floor_mod(100) == 0 { listen(ear, result) == with_number(ear, ear.number + n) }
+  }
 
   tens = n / 10
   ones = n % 10

@@ -1,5 +1,6 @@
 // The complete sentences that a speaker can say, each in three styles.
 import ./clips { Clip }
+import ./hearing { Ear, hear, Heard, listen }
 import ./numbers
 import ./schedule { Room }
 import ./style { Style }
@@ -13,7 +14,19 @@ pub type Answer =
   | busy(end: Time, room: Room)
   | free
 
+// What a listener has to learn from any phrasing of the answer.
+pub spec fn meaning(answer: Answer) -> Heard {
+  match answer {
+    :next(start, room) | :go_to(start, room) => Heard { time: start, room }
+    :rest(wait, start, room) => Heard { time: start, room, wait }
+    :busy(end, room) => Heard { time: end, room, is_busy: true }
+    :free => Heard { is_free: true }
+  }
+}
+
 pub fn say(answer: Answer, style: Style) -> List<Clip> {
+  claim hear(result) == meaning(answer)
+
   match answer {
     :next(start, room) => say_next(start, room, style)
     :go_to(start, room) => say_go_to(start, room, style)
@@ -24,53 +37,82 @@ pub fn say(answer: Answer, style: Style) -> List<Clip> {
 }
 
 fn say_next(start: Time, room: Room, style: Style) -> List<Clip> {
+  claim every heard: Heard {
+    listen(Ear { heard }, result).heard == Heard { ..heard, time: start, room }
+  }
+
   var clips: List<Clip> = match style {
     :full => [:next_appointment, :yours_is, :at_time]
     :short => [:next_appointment, :at_time]
     :briefest => [:appointment]
   }
 
+  prove every heard: Heard { listen(Ear { heard }, clips) == Ear { heard } }
   clips += times.say_time(start, style)
+  prove every heard: Heard {
+    listen(Ear { heard }, clips) == Ear { heard: Heard { ..heard, time: start } }
+  }
+
   if style is :full { clips.push(:in_place) }
+  prove every heard: Heard {
+    listen(Ear { heard }, clips).heard == Heard { ..heard, time: start }
+  }
+
   clips + say_room(room, style)
 }
 
 fn say_go_to(start: Time, room: Room, style: Style) -> List<Clip> {
+  claim hear(result) == Heard { time: start, room }
+
   var clips: List<Clip> = match style {
     :full => [:please, :you, :to]
     :short => [:to]
     :briefest => []
   }
 
+  prove listen(Ear {}, clips) == Ear {}
   clips += say_room(room, style)
+  prove hear(clips) == Heard { room }
   clips.push(:at_time)  // Without a word between them, the room and the hour would run together.
+  prove listen(Ear {}, clips) == Ear { heard: Heard { room } }
   clips + times.say_time(start, style)
 }
 
 fn say_rest(wait: Wait, style: Style) -> List<Clip> {
+  claim listen(Ear {}, result) == Ear { heard: Heard { wait } }
+
   var clips: List<Clip> = match style {
     :full => [:you, :remaining, :resting]
     :short => [:remaining, :resting]
     :briefest => [:remaining]
   }
 
+  prove listen(Ear {}, clips) == Ear {}
   clips += times.say_wait(wait, style)
+  prove listen(Ear {}, clips) == Ear { hours: wait / 60, number: wait % 60 }
   clips.push(:more)
   clips
 }
 
 fn say_busy(end: Time, room: Room, style: Style) -> List<Clip> {
+  claim hear(result) == Heard { time: end, room, is_busy: true }
+
   var clips: List<Clip> = match style {
     :full => [:you, :busy, :in_place]
     :short => [:busy, :in_place]
     :briefest => [:busy]
   }
 
+  prove hear(clips) == Heard { is_busy: true }
   clips += say_room(room, style)
+  prove hear(clips) == Heard { room, is_busy: true }
   clips.push(:to)
+  prove listen(Ear {}, clips) == Ear { heard: Heard { room, is_busy: true } }
   clips + times.say_time(end, style)
 }
 
 fn say_room(room: Room, style: Style) -> List<Clip> {
+  claim every ear: Ear { listen(ear, result).heard == Heard { ..ear.heard, room } }
+
   [Clip.room] + numbers.say(room, style.numbers)
 }

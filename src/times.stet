@@ -1,5 +1,6 @@
 // Times of day and lengths of time, in Vietnamese.
 import ./clips { Clip }
+import ./hearing { Ear, Heard, listen }
 import ./local_time { minutes_per_day }
 import ./numbers
 import ./style { Style }
@@ -25,16 +26,37 @@ table part_of_day(hour: Hour) -> Clip {
 
 // Every style says the part of the day, and "mai" for tomorrow, or the time would be ambiguous.
 pub fn say_time(time: Time, style: Style) -> List<Clip> {
+  claim every heard: Heard {
+    listen(Ear { heard }, result) == Ear { heard: Heard { ..heard, time } }
+  }
+
   hour = time % minutes_per_day / 60
-  var clips = numbers.say(if hour > 12 { hour - 12 } else { hour }, style.numbers)
+  on_dial = if hour > 12 { hour - 12 } else { hour }
+  var clips = numbers.say(on_dial, style.numbers)
   clips.push(:oclock)
+  prove every heard: Heard {
+    listen(Ear { heard }, clips) == Ear { heard, hours: on_dial }
+  }
+
   clips += say_minutes_past(hour, time % 60, style)
+  prove every heard: Heard {
+    listen(Ear { heard }, clips) == Ear { heard, hours: on_dial, number: time % 60 }
+  }
+
   clips.push(part_of_day(hour))
+  prove every heard: Heard {
+    listen(Ear { heard }, clips) == Ear { heard: Heard { ..heard, time: time % minutes_per_day } }
+  }
+
   if time >= minutes_per_day { clips.push(:tomorrow) } else if style is :full { clips.push(:today) }
   clips
 }
 
 fn say_minutes_past(hour: Hour, minutes: Minutes, style: Style) -> List<Clip> {
+  claim every ear: Ear {
+    if ear.number == 0 and not ear.is_room { listen(ear, result) == Ear { ..ear, number: minutes } }
+  }
+
   if minutes == 0 { return [] }
   if minutes == 30 and hour != 0 and style is not :full { return [:half] }
   var clips = numbers.say(minutes, style.numbers)
@@ -45,6 +67,8 @@ fn say_minutes_past(hour: Hour, minutes: Minutes, style: Style) -> List<Clip> {
 }
 
 pub fn say_wait(wait: Wait, style: Style) -> List<Clip> {
+  claim listen(Ear {}, result) == Ear { hours: wait / 60, number: wait % 60 }
+
   hours = wait / 60
   minutes = wait % 60
   var clips = List<Clip>()

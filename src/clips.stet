@@ -45,6 +45,15 @@ pub table Clip     | number: u8 | words: Str {
   no_appointment   | 41         | "hôm nay và ngày mai không còn lịch hẹn nào nữa"
 }
 
+// Whether the briefest style uses this clip.
+pub fn Clip.is_essential(self) -> Bool {
+  self is not :today | :in_place | :next_appointment | :yours_is | :you | :please | :resting
+}
+
+pub spec fn only_essential(clips: [Clip]) -> Bool {
+  every clip in clips { clip.is_essential() }
+}
+
 pub fn transcript(clips: [Clip]) -> Text { clips.map(clip => Text(clip.words)).join(" ") }
 
 expect Clip.all.map(clip => Int(clip.number)) == List.filled_by(Clip.all.size, i => i)

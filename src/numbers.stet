@@ -1,5 +1,5 @@
 // Vietnamese number words, some of which change with their neighbors.
-import ./clips { Clip }
+import ./clips { Clip, only_essential }
 import ./hearing { Ear, listen, with_number }
 
 type Digit = Int where 0 <= it <= 9
@@ -32,6 +32,11 @@ table last_word(tens: Digit, ones: Digit) -> Clip {
 pub fn say(n: Sayable, form: Form) -> List<Clip> {
   claim every ear: Ear {
     if ear.number == 0 { listen(ear, result) == with_number(ear, n) }
+  }
+
+  claim only_essential(result)
+  claim if form is :clipped {
+    result.size <= if n < 100 { 2 } else { 4 }
   }
 
   if n < 100 { return say_below_hundred(n, form) }

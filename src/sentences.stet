@@ -1,5 +1,5 @@
 // The complete sentences that a speaker can say, each in three styles.
-import ./clips { Clip }
+import ./clips { Clip, only_essential }
 import ./hearing { Ear, hear, Heard, listen }
 import ./numbers
 import ./schedule { Room }
@@ -26,6 +26,7 @@ pub spec fn meaning(answer: Answer) -> Heard {
 
 pub fn say(answer: Answer, style: Style) -> List<Clip> {
   claim hear(result) == meaning(answer)
+  claim if style is :briefest { result.size <= 21 and only_essential(result) }
 
   match answer {
     :next(start, room) => say_next(start, room, style)
@@ -40,6 +41,8 @@ fn say_next(start: Time, room: Room, style: Style) -> List<Clip> {
   claim every heard: Heard {
     listen(Ear { heard }, result).heard == Heard { ..heard, time: start, room }
   }
+
+  claim if style is :briefest { result.size <= 13 and only_essential(result) }
 
   var clips: List<Clip> = match style {
     :full => [:next_appointment, :yours_is, :at_time]
@@ -63,6 +66,7 @@ fn say_next(start: Time, room: Room, style: Style) -> List<Clip> {
 
 fn say_go_to(start: Time, room: Room, style: Style) -> List<Clip> {
   claim hear(result) == Heard { time: start, room }
+  claim if style is :briefest { result.size <= 13 and only_essential(result) }
 
   var clips: List<Clip> = match style {
     :full => [:please, :you, :to]
@@ -80,6 +84,7 @@ fn say_go_to(start: Time, room: Room, style: Style) -> List<Clip> {
 
 fn say_rest(wait: Wait, style: Style) -> List<Clip> {
   claim listen(Ear {}, result) == Ear { heard: Heard { wait } }
+  claim if style is :briefest { result.size <= 8 and only_essential(result) }
 
   var clips: List<Clip> = match style {
     :full => [:you, :remaining, :resting]
@@ -96,6 +101,7 @@ fn say_rest(wait: Wait, style: Style) -> List<Clip> {
 
 fn say_busy(end: Time, room: Room, style: Style) -> List<Clip> {
   claim hear(result) == Heard { time: end, room, is_busy: true }
+  claim if style is :briefest { result.size <= 14 and only_essential(result) }
 
   var clips: List<Clip> = match style {
     :full => [:you, :busy, :in_place]

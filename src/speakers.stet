@@ -1,6 +1,7 @@
 // What one pocket speaker can play, and which phrasing it gets.
 import ./clips { Clip }
-import ./sentences { Answer }
+import ./hearing { hear }
+import ./sentences { Answer, meaning }
 import ./style { Style }
 
 // How many clips a speaker can queue for one sentence.
@@ -19,6 +20,14 @@ fn Speaker.can_play(self, sentence: [Clip]) -> Bool {
 // Returns the fullest phrasing that this speaker can play. If there's none, it says nothing, since
 // part of a sentence could be heard as another time or room.
 pub fn Speaker.phrase(self, answer: Answer) -> List<Clip>? {
+  claim if result is some(sentence) { sentence.size <= @space }
+  claim if result is some(sentence) {
+    every clip in sentence { @installed.has(clip.number) }
+  }
+
+  claim if result is some(sentence) { hear(sentence) == meaning(answer) }
+  claim if @is_complete() { result is not none }
+
   for style in Style.all {
     sentence = sentences.say(answer, style)
     if @can_play(sentence) { return sentence }
@@ -27,12 +36,8 @@ pub fn Speaker.phrase(self, answer: Answer) -> List<Clip>? {
   none
 }
 
-// The briefest style does without these.
-fn is_optional(clip: Clip) -> Bool {
-  clip is :today | :in_place | :next_appointment | :yours_is | :you | :please | :resting
-}
-
 // Returns true if this speaker is sure to have a phrasing for every answer.
 pub fn Speaker.is_complete(self) -> Bool {
-  @space >= ample_space and Clip.all.all(clip => is_optional(clip) or @installed.has(clip.number))
+  @space >= ample_space
+    and Clip.all.all(clip => not clip.is_essential() or @installed.has(clip.number))
 }

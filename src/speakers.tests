@@ -26,7 +26,7 @@ expect speaker(99, without: [:final_five]).words(visit) is none
 
 test "a complete speaker has just enough for the longest answer" {
   longest: Answer = :rest(47 * 60 + 59, 47 * 60 + 59, 999)
-  least = speaker(21, without: Clip.all.filter(clip => is_optional(clip)))
+  least = speaker(21, without: Clip.all.filter(clip => not clip.is_essential()))
   expect least.is_complete() and least.phrase(longest)?.size == 21
   expect not speaker(20).is_complete() and speaker(20).phrase(longest) is none
   expect not speaker(99, without: [:final_five]).is_complete()

@@ -1,5 +1,5 @@
 // Times of day and lengths of time, in Vietnamese.
-import ./clips { Clip }
+import ./clips { Clip, only_essential }
 import ./hearing { Ear, Heard, listen }
 import ./local_time { minutes_per_day }
 import ./numbers
@@ -29,6 +29,8 @@ pub fn say_time(time: Time, style: Style) -> List<Clip> {
   claim every heard: Heard {
     listen(Ear { heard }, result) == Ear { heard: Heard { ..heard, time } }
   }
+
+  claim if style is :briefest { result.size <= 7 and only_essential(result) }
 
   hour = time % minutes_per_day / 60
   on_dial = if hour > 12 { hour - 12 } else { hour }
@@ -68,6 +70,7 @@ fn say_minutes_past(hour: Hour, minutes: Minutes, style: Style) -> List<Clip> {
 
 pub fn say_wait(wait: Wait, style: Style) -> List<Clip> {
   claim listen(Ear {}, result) == Ear { hours: wait / 60, number: wait % 60 }
+  claim if style is :briefest { result.size <= 6 and only_essential(result) }
 
   hours = wait / 60
   minutes = wait % 60

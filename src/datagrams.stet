@@ -19,6 +19,13 @@ pub fn parse_press(bytes: [u8]) -> Press? {
 }
 
 pub fn encode_reply(press: Press, reply: Reply) -> List<u8> {
+  // After the header come the sentence's clips, and nothing else.
+  claim if reply is :say(sentence) {
+    result[7..] == sentence.map(clip => clip.number)
+  } else {
+    result.size == 7
+  }
+
   var bytes: List<u8> = ['R', press.button.number]
   bytes.put_be16(u16(press.therapist))
   bytes.put_be16(press.tag)

@@ -31,17 +31,39 @@ pub Schedule is store.Tables
 
 pub fn Schedule.new() -> Schedule { Schedule {} }
 
+// Whether the therapist has this appointment, and it isn't canceled.
+pub spec fn Schedule.stands(self, therapist: Therapist, appointment: Appointment) -> Bool {
+  @bookings.row((therapist, appointment.start)) is some(booking)
+    and not booking.is_canceled
+    and booking.length == appointment.length
+    and booking.room == appointment.room
+}
+
+pub spec fn Appointment.overlaps(self, from: Int, to: Int) -> Bool {
+  @start < to and from < @start + @length
+}
+
 // Returns the therapist's appointments that take up any minute in `from..to`, apart from
 // canceled ones.
 pub fn Schedule.during(self, therapist: Therapist, from: Int, to: Int) -> List<Appointment> {
-  var found = List<Appointment>()
-  for row in @bookings.all().after((therapist, from - max_length)).before((therapist, to)) {
-    (_, start) = row.key()
-    booking = row.value()
-    if not booking.is_canceled and start + booking.length > from { found.push(booking.at(start)) }
+  claim every it in result { @stands(therapist, it) and it.overlaps(from, to) }
+  claim every it: Appointment {
+    if @stands(therapist, it) and it.overlaps(from, to) { result.has(it) }
   }
 
-  found
+  rows = @bookings.all().after((therapist, from - max_length)).before((therapist, to)).to_list()
+  prove every row in rows { @bookings.row(row.0) == some(row.1) }
+  prove every row in rows { row.0.0 == therapist }
+  prove every row in rows { row.0.1 < to }
+  prove every start: Int {
+    if from - max_length < start < to and @bookings.row((therapist, start)) is some(booking) {
+      rows.has(((therapist, start), booking))
+    }
+  }
+
+  rows.filter_map((((_, start), booking)) => {
+    if not booking.is_canceled and start + booking.length > from { booking.at(start) } else { none }
+  })
 }
 
 pub data Listed { appointment: Appointment, is_canceled: Bool }
@@ -55,6 +77,24 @@ pub fn Schedule.list_day(self, therapist: Therapist, midnight: Minute) -> List<L
 }
 
 pub fn Schedule.book(edit self, therapist: Therapist, appointment: Appointment, now: Minute) {
+  claim if succeeds { @stands(therapist, appointment) }
+
+  // The therapist had nothing else at that time.
+  claim every other: Appointment {
+    if succeeds and (old self).stands(therapist, other) {
+      not other.overlaps(appointment.start, appointment.start + appointment.length)
+    }
+  }
+
+  // No other appointment comes back, and none that's still to be kept is lost.
+  claim every who: Therapist {
+    every other: Appointment {
+      if other.start + other.length > now and (who, other) != (therapist, appointment) {
+        @stands(who, other) == (old self).stands(who, other)
+      }
+    }
+  }
+
   Appointment { start, length, room } = appointment
   if appointment.end() <= now { fail Refusal.past }
   if not @during(therapist, start, appointment.end()).is_empty() { fail Refusal.overlap }
@@ -65,12 +105,23 @@ pub fn Schedule.book(edit self, therapist: Therapist, appointment: Appointment, 
 
 // Without this, the table would fill up for good after some years.
 fn Schedule.forget_before(edit self, therapist: Therapist, cutoff: Int) {
+  claim every key: (Int, Int) {
+    if key.1 >= cutoff { @bookings.row(key) == (old @bookings).row(key) }
+  }
+
   for key in @bookings.all().under(therapist).before((therapist, cutoff)).keys() {
     @bookings.remove(key)
   }
 }
 
 pub fn Schedule.cancel(edit self, therapist: Therapist, start: Minute) {
+  // Just that appointment is canceled.
+  claim every who: Therapist {
+    every it: Appointment {
+      @stands(who, it) == ((old self).stands(who, it) and (who, it.start) != (therapist, start))
+    }
+  }
+
   booking = @bookings.get((therapist, start)) else fail Refusal.missing
   if booking.is_canceled { fail Refusal.canceled }
   @bookings.put((therapist, start), Booking { ..booking, is_canceled: true })

@@ -3,8 +3,10 @@ import server/saved_state
 import server/store
 import ./buttons { Button }
 import ./clips { Clip }
+import ./hearing { hear }
 import ./local_time { Minute }
 import ./schedule { Schedule, Therapist }
+import ./sentences { meaning }
 import ./speakers { Speaker }
 
 pub type State {
@@ -24,6 +26,18 @@ pub const database = saved_state.Database<State>.new()
 pub type Reply = say(List<Clip>) | cannot_say | no_speaker
 
 pub fn State.reply(self, therapist: Therapist, button: Button, now: Minute) -> Reply {
+  claim if result is :say(sentence) {
+    @speakers.row(therapist) is some(owned)
+      and sentence.size <= owned.space
+      and every clip in sentence { owned.installed.has(clip.number) }
+  }
+
+  claim if result is :say(sentence) {
+    hear(sentence) == meaning(buttons.answer(@schedule, therapist, button, now))
+  }
+
+  claim if @speakers.row(therapist) is some(owned) and owned.is_complete() { result is :say(_) }
+
   speaker = @speakers.get(therapist) else return :no_speaker
   answer = buttons.answer(@schedule, therapist, button, now)
   :say(speaker.phrase(answer) else return :cannot_say)

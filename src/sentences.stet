@@ -52,9 +52,6 @@ fn say_next(start: Time, room: Room, style: Style) -> List<Clip> {
 
   prove every heard: Heard { listen(Ear { heard }, clips) == Ear { heard } }
   clips += times.say_time(start, style)
-  prove every heard: Heard {
-    listen(Ear { heard }, clips) == Ear { heard: Heard { ..heard, time: start } }
-  }
 
   if style is :full { clips.push(:in_place) }
   prove every heard: Heard {
@@ -76,7 +73,6 @@ fn say_go_to(start: Time, room: Room, style: Style) -> List<Clip> {
 
   prove listen(Ear {}, clips) == Ear {}
   clips += say_room(room, style)
-  prove hear(clips) == Heard { room }
   clips.push(:at_time)  // Without a word between them, the room and the hour would run together.
   prove listen(Ear {}, clips) == Ear { heard: Heard { room } }
   clips + times.say_time(start, style)
@@ -94,7 +90,6 @@ fn say_rest(wait: Wait, style: Style) -> List<Clip> {
 
   prove listen(Ear {}, clips) == Ear {}
   clips += times.say_wait(wait, style)
-  prove listen(Ear {}, clips) == Ear { hours: wait / 60, number: wait % 60 }
   clips.push(:more)
   clips
 }

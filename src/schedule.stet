@@ -99,8 +99,9 @@ pub fn Schedule.book(edit self, therapist: Therapist, appointment: Appointment, 
   if appointment.end() <= now { fail Refusal.past }
   if not @during(therapist, start, appointment.end()).is_empty() { fail Refusal.overlap }
   @forget_before(therapist, now - history_minutes)
-  if @bookings.size() >= max_bookings { fail Refusal.full }
-  @bookings.put((therapist, start), Booking { length, room })
+  key = (therapist, start)
+  if @bookings.size() >= @bookings.max_rows and not @bookings.has(key) { fail Refusal.full }
+  @bookings.put(key, Booking { length, room })
 }
 
 // Without this, the table would fill up for good after some years.

@@ -57,3 +57,11 @@ test "a booking forgets that therapist's appointments from over 90 days ago" {
   expect schedule.during(7, 0, 1440) == [hour_at(600)]
   expect schedule.during(each(6, 8), 0, 1440) == [hour_at(540), hour_at(600)]
 }
+
+test "a full schedule takes no new appointment, but one can still change its room" {
+  var schedule = Schedule { bookings: store.Table(max_rows: 1) }
+  schedule.book(7, hour_at(600), 0)
+  expect schedule.book(7, hour_at(660), 0) fails :full
+  schedule.cancel(7, 600)
+  schedule.book(7, Appointment { ..hour_at(600), room: 4 }, 0)
+}

@@ -1,4 +1,6 @@
 // What each button tells a therapist.
+must only panic explicitly
+
 import ./local_time { Minute, minutes_per_day }
 import ./schedule { Appointment, Schedule, Therapist }
 import ./sentences { Answer }

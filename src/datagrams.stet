@@ -1,4 +1,6 @@
 // The bytes that a speaker sends and receives. README.md lays them out.
+must only panic explicitly
+
 import ./buttons { Button }
 import ./schedule { Therapist }
 import ./state { Reply }

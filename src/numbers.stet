@@ -1,4 +1,6 @@
 // Vietnamese number words, some of which change with their neighbors.
+must only panic explicitly
+
 import ./clips { Clip, only_essential }
 import ./hearing { Ear, listen, with_number }
 

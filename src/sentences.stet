@@ -1,4 +1,6 @@
 // The complete sentences that a speaker can say, each in three styles.
+must only panic explicitly
+
 import ./clips { Clip, only_essential }
 import ./hearing { Ear, hear, Heard, listen }
 import ./numbers

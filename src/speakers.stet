@@ -1,4 +1,6 @@
 // What one pocket speaker can play, and which phrasing it gets.
+must only panic explicitly
+
 import ./clips { Clip }
 import ./hearing { hear }
 import ./sentences { Answer, meaning }

@@ -1,4 +1,6 @@
 // Times of day and lengths of time, in Vietnamese.
+must only panic explicitly
+
 import ./clips { Clip, only_essential }
 import ./hearing { Ear, Heard, listen }
 import ./local_time { minutes_per_day }

@@ -21,3 +21,6 @@
 - Two therapists may be booked into one room at once, since a room may have several beds.
 - A canceled appointment stays in the desk's list until another is booked for the same therapist and minute.
 - Booking a therapist forgets their appointments that started more than 90 days ago.
+- A break is counted as a clock shows it, so at 14:05:50 there are 25 minutes until 14:30. It may run into tomorrow.
+- Times are said on a 12-hour clock, with *sáng* from 00:00, *trưa* from 11:00, *chiều* from 13:00, *tối* from 18:00 and *đêm* from 22:00. The hour after midnight is *không giờ*.
+- A therapist has one speaker, and registering another replaces it.

@@ -1,3 +1,79 @@
 # Talking Schedule Button
 
-A server that tells blind therapists of their next appointment, in Vietnamese. SPEC.md describes it.
+Blind therapists at a massage cooperative press a button on a pocket speaker, and hear their next appointment, their room or what's left of their break, in Vietnamese. This server answers each press over UDP with the numbers of the recorded clips to play. The front desk keeps the schedule over TCP.
+
+A speaker gets the fullest of three phrasings that it has the clips and the space for:
+
+    lịch hẹn tiếp theo của bạn là lúc hai giờ ba mươi phút chiều nay ở phòng hai mươi lăm
+    lịch hẹn tiếp theo lúc hai giờ rưỡi chiều phòng hai mươi lăm
+    hẹn hai giờ rưỡi chiều phòng hai lăm
+
+## Running it
+Build it with `stet build`, and then, in bash:
+
+    token=$(od -An -N16 -tx1 /dev/urandom | tr -d ' ')
+    DESK_TOKENS=desk:$token tmp/main --listen 127.0.0.1:7000 --desk 127.0.0.1:7001 --data data &
+
+Once it prints `listening`, register therapist 7's speaker, and book them for 14:30 tomorrow in room 25:
+
+    tomorrow=$(TZ=UTC-7 date -d tomorrow +%F)
+    exec 3<> /dev/tcp/127.0.0.1/7001
+    printf '%s\n' "SIGNIN $token" 'SPEAKER 7 12 0-41' "BOOK 7 $tomorrow 14:30 60 25" 'HEAR 7 1' >&3
+    head -4 <&3  # The last line is: OK lịch hẹn tiếp theo lúc hai giờ rưỡi chiều mai phòng hai mươi lăm
+
+Then press their first button:
+
+    exec 4<> /dev/udp/127.0.0.1/7000
+    printf 'P\x01\x00\x07\x00\x01' >&4
+    dd bs=512 count=1 status=none <&4 | od -An -tu1  # 82 1 0 7 0 1 0 33 29 2 17 20 23 27 28 2 11 16
+
+Nothing is encrypted and presses aren't signed, so keep both ports on the cooperative's own network. All times are Vietnam's, by the server's clock.
+
+## The speaker's protocol
+A press is six bytes, and any other datagram is ignored. Numbers are big-endian.
+
+| Bytes | Press | Reply |
+|-|-|-|
+| 0 | `P` | `R` |
+| 1 | the button: 1 next appointment, 2 room, 3 break | the same |
+| 2–3 | the owner's number, from 1 | the same |
+| 4–5 | a tag, which is new for each press | the same |
+| 6 | | 0 play the clips, 1 no phrasing suits this speaker, 2 no such speaker |
+| 7 on | | one byte for each clip, only after status 0 |
+
+src/clips.stet lists the 42 clips to record. A speaker should play only the reply to its latest tag, and press again with a new tag if none comes in a second, so that it never plays a stale one. After status 1 or 2, or several tries, it should beep, which means "ask the desk".
+
+During an appointment, buttons 2 and 3 give its room and when it ends.
+
+## The desk's protocol
+A command is one line, and the reply is `OK` or `ERR` and a word. Dates and times are written `2027-03-01 14:30`.
+
+| Command | What it does |
+|-|-|
+| `SIGNIN token` | Comes first. DESK_TOKENS has `name:token` pairs, with commas between them. |
+| `BOOK who date time minutes room` | Books a therapist (1–65535) for 1–1440 minutes in a room (1–999). |
+| `CANCEL who date time` | Cancels the appointment that starts then. |
+| `MOVE who date time who date time minutes room` | Cancels the first and books the second, or does neither. |
+| `LIST who date` | Replies `OK n`, and then n lines such as `14:30 60 25 booked`. |
+| `SPEAKER who space clips` | Sets how many clips their speaker can queue (1–255), and which it has, as in `0-19,21-41`. `OK partial` warns that it may be unable to say some answers. |
+| `HEAR who button` | Shows the words that a press would play now, or `ERR cannot_say` or `ERR no_speaker`. |
+
+src/refusal.stet explains the usual errors. The connection closes after `ERR unknown`, after a failed sign-in (`denied` or `later`), after `ERR down`, and after ten idle minutes. After `ERR down` or no reply, a change may or may not have been saved, so look with LIST. The schedule holds a million appointments.
+
+## What's proved
+These hold for every schedule and minute, given that the library's tables work as they say.
+- A reply has only clips that the desk registered for that speaker, and no more than its space.
+- In every phrasing, a listener hears the exact time, day and room, and for a break its minutes. src/hearing.stet says what a listener understands by each clip.
+- What's announced is that therapist's own appointment, and isn't canceled. The one announced as next is the earliest that's still to start.
+- Nobody is told that they're free while an appointment is still to start today or tomorrow. During an appointment, the room and break buttons tell of it.
+- A speaker with space for 21 clips, and the 35 clips of the briefest style, has a phrasing for every answer.
+- A booking that's accepted overlaps none of that therapist's others, and leaves every other unfinished appointment as it was. A cancellation takes away just the one that it names.
+
+## What's only tested
+- That the Vietnamese is well formed: the number words, the wording, and which words go with which clip. No native speaker has checked it.
+- Reading the clock, dates, commands and presses, and a reply's header.
+- Signing in, that a valid booking is accepted, and that the desk's commands call the right functions.
+- That confirmed changes survive a crash or a power failure, and that a move is all or nothing, even with speakers and other desks at work.
+
+## The code
+A press goes from presses.stet (the socket) and datagrams.stet to state.stet. There buttons.stet finds the answer in schedule.stet, and speakers.stet chooses among the phrasings of sentences.stet, which are built from times.stet and numbers.stet. The desk's lines go through desk.stet and commands.stet.

@@ -1,6 +1,7 @@
 // These tests run the real main on a simulated network, disk and clock. Each starts on 2027-03-01,
 // just after 16:00 in Vietnam.
 import tasks
+import time
 import server/scenarios {
   checkpoint, close, move_clock, power_loss, send_sigterm, set_disk_fault, start, udp_connect_to,
   wait, write_bytes,
@@ -161,6 +162,92 @@ test "each button is answered as the afternoon goes by" {
 
     move_clock(3h)
     expect hear(7, 3) == "hôm nay và ngày mai không còn lịch hẹn nào nữa"
+  })
+}
+
+// Sets the server's clock to a time in Vietnam, such as 14:30:00.
+fn set_clock(clock: Str, date: Str = "2027-03-01") {
+  moment = time.parse("{date}T{clock}+07:00") else panic("that's a time")
+  move_clock(Duration.from_ms(moment.ms() - Clock.now().ms()))  // It moves by whole milliseconds.
+  expect Clock.now().ms() == moment.ms()
+}
+
+const in_room_three = "bạn đang có hẹn ở phòng ba đến ba giờ ba mươi phút chiều nay"
+const at_four = "lịch hẹn tiếp theo của bạn là lúc bốn giờ chiều nay ở phòng mười lăm"
+
+fn book_half_past_two() {
+  set_clock("14:00:00")
+  expect from_desk("SPEAKER 7 30 0-41") == "OK"
+  expect from_desk("BOOK 7 2027-03-01 14:30 60 3") == "OK"
+}
+
+test "the next button tells of the last appointment until it's over" {
+  with_server(() => {
+    book_half_past_two()
+    set_clock("14:30:00")
+    expect hear(7, 1)
+      == "lịch hẹn tiếp theo của bạn là lúc hai giờ ba mươi phút chiều nay ở phòng ba"
+
+    for clock in ["14:32:00", "15:29:00"] {
+      set_clock(clock)
+      expect hear(7, 1) == in_room_three
+      expect from_desk("HEAR 7 1") == "OK {in_room_three}"
+    }
+
+    set_clock("15:30:00")
+    expect hear(7, 1) == "hôm nay và ngày mai không còn lịch hẹn nào nữa"
+  })
+}
+
+test "a late therapist with little space hears a briefer sentence, or none" {
+  with_server(() => {
+    book_half_past_two()
+    set_clock("14:32:00")
+    expect from_desk("SPEAKER 7 8 0-41") == "OK partial"
+    expect hear(7, 1) == "đang có hẹn phòng ba đến ba giờ rưỡi chiều"
+    expect from_desk("SPEAKER 7 7 0-41") == "OK partial"
+    expect exchange(['P', 1, 0, 7, 0, 9]) == ['R', 1, 0, 7, 0, 9, 1]
+  })
+}
+
+test "the next button moves on 15 minutes into an appointment, or once it's canceled" {
+  with_server(() => {
+    book_half_past_two()
+    expect from_desk("BOOK 7 2027-03-01 16:00 45 15") == "OK"
+    for clock in ["14:31:00", "14:44:59"] {
+      set_clock(clock)
+      expect hear(7, 1) == in_room_three
+    }
+
+    set_clock("14:45:00")
+    expect hear(7, 1) == at_four
+
+    expect from_desk("CANCEL 7 2027-03-01 14:30") == "OK"
+    set_clock("14:32:00")
+    expect hear(7, 1) == at_four
+  })
+}
+
+test "an appointment's first 15 minutes may run past midnight" {
+  with_server(() => {
+    expect from_desk("SPEAKER 7 30 0-41") == "OK"
+    expect from_desk("BOOK 7 2027-03-01 23:55 60 3") == "OK"
+    expect from_desk("BOOK 7 2027-03-02 09:00 60 4") == "OK"
+    set_clock("00:09:00", "2027-03-02")
+    expect hear(7, 1) == "bạn đang có hẹn ở phòng ba đến không giờ năm mươi lăm phút sáng nay"
+    set_clock("00:10:00", "2027-03-02")
+    expect hear(7, 1) == "lịch hẹn tiếp theo của bạn là lúc chín giờ sáng nay ở phòng bốn"
+  })
+}
+
+test "a walk-in that's booked after its start is announced" {
+  with_server(() => {
+    set_clock("14:32:00")
+    expect from_desk("SPEAKER 7 30 0-41") == "OK"
+    expect from_desk("BOOK 7 2027-03-01 16:00 45 15") == "OK"
+    expect hear(7, 1) == at_four
+    expect from_desk("BOOK 7 2027-03-01 14:30 60 3") == "OK"
+    expect hear(7, 1) == in_room_three
   })
 }
 

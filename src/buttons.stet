@@ -15,7 +15,7 @@ pub fn Button.from_number(number: Int) -> Button? {
   Button.all.first_where(button => button.number == number)
 }
 
-spec fn start_of_day(now: Int) -> Int { now - now.floor_mod(24 * 60) }
+pub spec fn start_of_day(now: Int) -> Int { now - now.floor_mod(24 * 60) }
 
 // Looks as far as the end of tomorrow.
 pub fn answer(schedule: Schedule, therapist: Therapist, button: Button, now: Minute) -> Answer {

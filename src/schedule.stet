@@ -43,6 +43,21 @@ pub spec fn Appointment.overlaps(self, from: Int, to: Int) -> Bool {
   @start < to and from < @start + @length
 }
 
+// Whether this appointment is under way at `now`, and is the therapist's only one that is. `book`
+// never accepts a second.
+pub spec fn Schedule.is_busy_with(
+  self,
+  therapist: Therapist,
+  appointment: Appointment,
+  now: Int,
+) -> Bool {
+  @stands(therapist, appointment)
+    and appointment.overlaps(now, now + 1)
+    and every other: Appointment {
+      if @stands(therapist, other) and other.overlaps(now, now + 1) { other == appointment }
+    }
+}
+
 // Returns the therapist's appointments that take up any minute in `from..to`, apart from
 // canceled ones.
 pub fn Schedule.during(self, therapist: Therapist, from: Int, to: Int) -> List<Appointment> {

@@ -1,11 +1,11 @@
 // What the server keeps on disk.
 import server/saved_state
 import server/store
-import ./buttons { Button }
+import ./buttons { Button, start_of_day }
 import ./clips { Clip }
-import ./hearing { hear }
+import ./hearing { hear, Heard }
 import ./local_time { Minute }
-import ./schedule { Schedule, Therapist }
+import ./schedule { Appointment, Schedule, Therapist }
 import ./sentences { meaning }
 import ./speakers { Speaker }
 
@@ -25,6 +25,13 @@ pub const database = saved_state.Database<State>.new()
 
 pub type Reply = say(List<Clip>) | cannot_say | no_speaker
 
+// Whether a listener learns the appointment's room and its start or its end, and nothing else.
+spec fn is_about(heard: Heard, appointment: Appointment, now: Int) -> Bool {
+  start = appointment.start - start_of_day(now)
+  heard == Heard { time: start, room: appointment.room }
+    or heard == Heard { time: start + appointment.length, room: appointment.room, is_busy: true }
+}
+
 pub fn State.reply(self, therapist: Therapist, button: Button, now: Minute) -> Reply {
   claim if result is :say(sentence) {
     @speakers.row(therapist) is some(owned)
@@ -34,6 +41,22 @@ pub fn State.reply(self, therapist: Therapist, button: Button, now: Minute) -> R
 
   claim if result is :say(sentence) {
     hear(sentence) == meaning(buttons.answer(@schedule, therapist, button, now))
+  }
+
+  // No button tells me that I have no more appointments while one of mine is under way.
+  claim every it: Appointment {
+    if result is :say(sentence) and @schedule.stands(therapist, it) and it.overlaps(now, now + 1) {
+      not hear(sentence).is_free
+    }
+  }
+
+  // Less than 15 minutes into an appointment, every sentence that I hear is about that appointment.
+  claim every it: Appointment {
+    if result is :say(sentence)
+        and @schedule.is_busy_with(therapist, it, now)
+        and now < it.start + 15 {
+      is_about(hear(sentence), it, now)
+    }
   }
 
   claim if @speakers.row(therapist) is some(owned) and owned.is_complete() { result is :say(_) }

@@ -6,16 +6,17 @@
 - **Where do the schedule and each speaker's clips come from?** A press carries neither, so the front desk enters them over TCP. Whoever changes a speaker's clips has to tell the desk.
 - **Should a press be signed?** The spec has a speaker send only a number and a button, so anyone who can reach the UDP port can hear any therapist's times and rooms. Nothing about customers is stored.
 - **How far ahead is "next"?** Therapists check their day, so it's the rest of today and all of tomorrow.
-- **Is an appointment that has begun still "next"?** Only during its first minute. After that the room and break buttons tell of it, and the next button tells of the one after.
 
 ## Rules that must always hold
 1. My speaker is never asked to play a clip that it doesn't have, or more clips than it can hold.
 2. The time that I hear is the time in the schedule, to the minute, and the room is the room.
 3. However short the sentence, I still hear the time and the room.
 4. I'm never told of a canceled appointment, or of somebody else's.
-5. I'm never told that I'm free, or told of a later appointment, when an earlier one is waiting.
+5. I'm never told that I'm free, or told of a later appointment, when an earlier one is waiting. One that's under way counts as waiting for its first 15 minutes.
 6. I'm never booked for two appointments at once.
 7. Once the desk has been told OK, the change isn't lost, and only the desk can make one.
+8. No button tells me that I have no more appointments while one of mine is under way.
+9. Less than 15 minutes into an appointment, every sentence that I hear is about that appointment.
 
 ## Other rules
 - Two therapists may be booked into one room at once, since a room may have several beds.

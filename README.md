@@ -43,7 +43,15 @@ A press is six bytes, and any other datagram is ignored. Numbers are big-endian.
 
 src/clips.stet lists the 42 clips to record. A speaker should play only the reply to its latest tag, and press again with a new tag if none comes in a second, so that it never plays a stale one. After status 1 or 2, or several tries, it should beep, which means "ask the desk".
 
-During an appointment, buttons 2 and 3 give its room and when it ends.
+An appointment is under way from its start until it ends or is canceled. During one, buttons 2 and 3 give its room and when it ends. Button 1 goes by the minutes on the clock since its start:
+
+| Minutes | Button 1 |
+|-|-|
+| 0 | announces it as the next one |
+| 1–14 | says what button 2 says |
+| 15 or more | tells of the next one to start, or says what button 2 says if none starts by the end of tomorrow |
+
+This rule has a limit, since a press can't show whether the therapist has reached the room. One who is 15 or more minutes late, and has a later appointment today or tomorrow, hears only of the later one from button 1, though a customer may still be waiting. The same goes for a walk-in that's booked with a start 15 or more minutes ago. Buttons 2 and 3 still tell of the one under way.
 
 ## The desk's protocol
 A command is one line, and the reply is `OK` or `ERR` and a word. Dates and times are written `2027-03-01 14:30`.
@@ -65,7 +73,8 @@ These hold for every schedule and minute, given that the library's tables work a
 - A reply has only clips that the desk registered for that speaker, and no more than its space.
 - In every phrasing, a listener hears the exact time, day and room, and for a break its minutes. src/hearing.stet says what a listener understands by each clip.
 - What's announced is that therapist's own appointment, and isn't canceled. The one announced as next is the earliest that's still to start.
-- Nobody is told that they're free while an appointment is still to start today or tomorrow. During an appointment, the room and break buttons tell of it.
+- Nobody is told that they're free while an appointment is under way, or is still to start today or tomorrow. During an appointment, the room and break buttons tell of it.
+- Less than 15 minutes into an appointment, every sentence gives its room, and its start or its end. Button 1 follows the table above. Both take it that the therapist has only one appointment under way, which the rule on bookings below sees to.
 - A speaker with space for 21 clips, and the 35 clips of the briefest style, has a phrasing for every answer.
 - A booking that's accepted overlaps none of that therapist's others, and leaves every other unfinished appointment as it was. A cancellation takes away just the one that it names.
 

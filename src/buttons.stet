@@ -5,6 +5,10 @@ import ./local_time { Minute, minutes_per_day }
 import ./schedule { Appointment, Schedule, Therapist }
 import ./sentences { Answer }
 
+// A press can't show whether a therapist has reached the room. For this many minutes after an
+// appointment starts, they may still be on their way.
+const late_minutes = 15
+
 pub table Button | number: u8 {
   next           | 1
   room           | 2
@@ -23,8 +27,7 @@ pub fn answer(schedule: Schedule, therapist: Therapist, button: Button, now: Min
     :next(_, _) => button is :next
     :go_to(_, _) => button is :room
     :rest(_, _, _) => button is :rest
-    :busy(_, _) => button is not :next
-    :free => true
+    :busy(_, _) | :free => true
   }
 
   // What's announced is this therapist's, isn't canceled, and is the first that's still to start.
@@ -66,10 +69,30 @@ pub fn answer(schedule: Schedule, therapist: Therapist, button: Button, now: Min
     }
   }
 
+  // During an appointment, the next button gives its room and end in minutes 1 to 14, or if there's
+  // none to start by the end of tomorrow. In its first minute, it's itself the one to start.
+  claim every it: Appointment {
+    if button is :next and schedule.is_busy_with(therapist, it, now) {
+      has_next = any next: Appointment {
+        schedule.stands(therapist, next) and now <= next.start < start_of_day(now) + 48 * 60
+      }
+
+      if 1 <= now - it.start <= 14 or not has_next {
+        result is :busy(_, _)
+      } else {
+        result is :next(_, _)
+      }
+    }
+  }
+
   midnight = now - now.floor_mod(minutes_per_day)
   appointments = schedule.during(therapist, now, midnight + 2 * minutes_per_day)
-  if button is not :next and appointments.first_where(it => it.start <= now) is some(current) {
-    return :busy(current.end() - midnight, current.room)
+  if appointments.first_where(it => it.start <= now) is some(current) {
+    may_be_late = current.start < now < current.start + late_minutes
+    has_none_to_start = appointments.all(it => it.start < now)
+    if button is not :next or may_be_late or has_none_to_start {
+      return :busy(current.end() - midnight, current.room)
+    }
   }
 
   next = appointments.filter(it => it.start >= now).min_by(it => it.start) else return :free

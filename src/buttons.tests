@@ -21,10 +21,24 @@ test "the buttons follow a therapist through the day" {
   schedule = schedule_of([(720, 30, 4), (600, 60, 3)])
   expect answers(schedule, 599) == [:next(600, 3), :go_to(600, 3), :rest(1, 600, 3)]
   expect answers(schedule, 600) == [:next(600, 3), :busy(660, 3), :busy(660, 3)]
-  expect answers(schedule, each(601, 659)) == [:next(720, 4), :busy(660, 3), :busy(660, 3)]
+  expect answers(schedule, each(601, 614)) == [:busy(660, 3), :busy(660, 3), :busy(660, 3)]
+  expect answers(schedule, each(615, 659)) == [:next(720, 4), :busy(660, 3), :busy(660, 3)]
   expect answers(schedule, 660) == [:next(720, 4), :go_to(720, 4), :rest(60, 720, 4)]
-  expect answers(schedule, 749) == [:free, :busy(750, 4), :busy(750, 4)]
+  expect answers(schedule, 749) == [:busy(750, 4), :busy(750, 4), :busy(750, 4)]
   expect answers(schedule, 750) == [:free, :free, :free]
+}
+
+test "an appointment that ends within 15 minutes gives way to the one after it" {
+  schedule = schedule_of([(600, 5, 3), (605, 5, 4), (720, 30, 5)])
+  expect answers(schedule, 604)[0] == :busy(605, 3)
+  expect answers(schedule, 605)[0] == :next(605, 4)
+  expect answers(schedule, 606)[0] == :busy(610, 4)
+  expect answers(schedule, 610)[0] == :next(720, 5)
+}
+
+test "the next button moves on only to an appointment that starts by the end of tomorrow" {
+  expect answers(schedule_of([(600, 60, 3), (2879, 60, 4)]), 615)[0] == :next(2879, 4)
+  expect answers(schedule_of([(600, 60, 3), (2880, 60, 4)]), 615)[0] == :busy(660, 3)
 }
 
 test "a canceled appointment is passed over, even once it has begun" {

@@ -157,8 +157,13 @@ test "each button is answered as the afternoon goes by" {
     expect hear(7, 3) == "còn được nghỉ ba mươi phút nữa {at_half_past_four}"
 
     move_clock(40m)
+    until_half_past_five = "đang có hẹn ở phòng ba đến năm giờ rưỡi chiều"
+    expect hear(7, 1) == until_half_past_five
+    expect hear(7, 2) == until_half_past_five
+
+    move_clock(5m)
     expect hear(7, 1) == at_six
-    expect hear(7, 2) == "đang có hẹn ở phòng ba đến năm giờ rưỡi chiều"
+    expect hear(7, 2) == until_half_past_five
 
     move_clock(3h)
     expect hear(7, 3) == "hôm nay và ngày mai không còn lịch hẹn nào nữa"

@@ -1,11 +1,7 @@
 # Notes
 
 ## Open questions about the spec
-- **What are the cooperative's rules for number words?** The spec doesn't list them. The server uses the standard ones: *mười lăm*, *hai mươi mốt*, *hai mươi tư*, *hai mươi lăm*, *một trăm linh năm*. Each changed word has a clip of its own, so a speaker can be recorded with *lẻ* for *linh*, *nhăm* for *lăm* or *bốn* for *tư*. A native speaker should listen to the sentences before they're recorded.
-- **What is "space"?** It's taken to be how many clips a speaker can queue for one sentence, and not seconds of sound.
-- **Where do the schedule and each speaker's clips come from?** A press carries neither, so the front desk enters them over TCP. Whoever changes a speaker's clips has to tell the desk.
-- **Should a press be signed?** The spec has a speaker send only a number and a button, so anyone who can reach the UDP port can hear any therapist's times and rooms. Nothing about customers is stored.
-- **How far ahead is "next"?** Therapists check their day, so it's the rest of today and all of tomorrow.
+None.
 
 ## Rules that must always hold
 1. My speaker is never asked to play a clip that it doesn't have, or more clips than it can hold.
@@ -19,6 +15,11 @@
 9. Less than 15 minutes into an appointment, every sentence that I hear is about that appointment.
 
 ## Other rules
+- Decided: the cooperative's number words are the standard ones: *mười lăm*, *hai mươi mốt*, *hai mươi tư*, *hai mươi lăm*, *một trăm linh năm*.
+- Decided: "space" is how many clips a speaker can queue for one sentence, and not seconds of sound.
+- Decided: the desk enters the schedule and each speaker's clips, so whoever changes a speaker's clips has to tell the desk.
+- Decided: presses stay unsigned, on the cooperative's own network. Anyone who can reach the UDP port can hear any therapist's times and rooms.
+- Decided: "next" looks to the end of tomorrow.
 - Two therapists may be booked into one room at once, since a room may have several beds.
 - A canceled appointment stays in the desk's list until another is booked for the same therapist and minute.
 - Booking a therapist forgets their appointments that started more than 90 days ago.

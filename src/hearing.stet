@@ -2,6 +2,86 @@
 // the words mean, and has to stay apart from the code that chooses them.
 import ./clips { Clip }
 
+// The number that these words make. It's none if they break the cooperative's rules, or aren't all
+// part of one number.
+pub spec fn number_in(words: [Clip]) -> Int? {
+  match words {
+    [:zero] => 0
+    [hundreds, :hundred, ..] => 100 * (try digit_in(hundreds)) + (try after_hundreds(words[2..]))
+    [ones] if ones is not :ten => digit_in(ones)
+    else => from_ten(words)
+  }
+}
+
+// It's "linh" that tells 102, "một trăm linh hai", from 120, "một trăm hai".
+spec fn after_hundreds(words: [Clip]) -> Int? {
+  match words {
+    [] => 0
+    [:no_tens, ones] => digit_in(ones)
+    [first] if first is not :ten => tens_in(first)
+    else => from_ten(words)
+  }
+}
+
+// A number from 10 to 99. "Mươi" may be left out before a last word, as in "hai lăm".
+spec fn from_ten(words: [Clip]) -> Int? {
+  match words {
+    [:ten] => 10
+    [:ten, ones] => 10 + (try after_ten(ones))
+    [first, :tens] => tens_in(first)
+    [first, :tens, ones] | [first, ones] => (try tens_in(first)) + (try after_tens(ones))
+    else => none
+  }
+}
+
+spec fn tens_in(word: Clip) -> Int? {
+  if word is :one { none } else { 10 * (try digit_in(word)) }
+}
+
+// After "mười", five is "lăm".
+spec fn after_ten(word: Clip) -> Int? {
+  match word {
+    :final_five => 5
+    :five => none
+    else => digit_in(word)
+  }
+}
+
+// From twenty on, one is "mốt" and four is "tư" as well.
+spec fn after_tens(word: Clip) -> Int? {
+  match word {
+    :final_one => 1
+    :final_four => 4
+    :one | :four => none
+    else => after_ten(word)
+  }
+}
+
+spec fn digit_in(word: Clip) -> Int? {
+  match word {
+    :one => 1
+    :two => 2
+    :three => 3
+    :four => 4
+    :five => 5
+    :six => 6
+    :seven => 7
+    :eight => 8
+    :nine => 9
+    else => none
+  }
+}
+
+// A listener who let these pass would let a wrong sentence be proved right.
+pub proof fn tells_numbers_apart() {
+  claim number_in([:one, :hundred, :no_tens, :two]) == 102
+  claim number_in([:one, :hundred, :two]) == 120
+  claim number_in([:two, :final_five]) == 25
+  claim number_in([:two, :tens, :five]) is none
+  claim number_in([:ten, :final_one]) is none
+  claim number_in([:final_five]) is none
+}
+
 // `time` is in minutes since today began, and `wait` is in minutes from now.
 pub spec data Heard {
   time: Int? = none,

@@ -72,6 +72,11 @@ spec fn digit_in(word: Clip) -> Int? {
   }
 }
 
+pub spec fn is_number_word(word: Clip) -> Bool {
+  digit_in(word) is not none
+    or word is :zero | :ten | :tens | :hundred | :no_tens | :final_one | :final_four | :final_five
+}
+
 // A listener who let these pass would let a wrong sentence be proved right.
 pub proof fn tells_numbers_apart() {
   claim number_in([:one, :hundred, :no_tens, :two]) == 102
@@ -80,6 +85,79 @@ pub proof fn tells_numbers_apart() {
   claim number_in([:two, :tens, :five]) is none
   claim number_in([:ten, :final_one]) is none
   claim number_in([:final_five]) is none
+}
+
+// The time that these words give, in minutes since today began. Without "mai", it's today.
+pub spec fn time_in(words: [Clip]) -> Int? {
+  match try words.last() {
+    :tomorrow => 24 * 60 + (try time_of_day_in(all_but_last(words)))
+    :today => time_of_day_in(all_but_last(words))
+    else => time_of_day_in(words)
+  }
+}
+
+// The hour, "giờ", any minutes, and the part of the day.
+pub spec fn time_of_day_in(words: [Clip]) -> Int? {
+  part = try words.last()
+  (dial, minutes) = try around(all_but_last(words), :oclock)
+  60 * (try hour_of(try number_in(dial), part)) + (try minutes_past_in(minutes))
+}
+
+// Each part of the day has its own hours. "Mười một giờ chiều" is no time at all.
+pub spec fn hour_of(dial: Int, part: Clip) -> Int? {
+  match (part, dial) {
+    (:morning, 0..=10) | (:midday, 11..=12) => dial
+    (:afternoon, 1..=5) | (:evening, 6..=9) | (:night, 10..=11) => dial + 12
+    else => none
+  }
+}
+
+// After "giờ", "phút" may be left out.
+pub spec fn minutes_past_in(words: [Clip]) -> Int? {
+  match words {
+    [] => 0
+    [:half] => 30
+    else => below_sixty(if words.last() == :minutes { all_but_last(words) } else { words })
+  }
+}
+
+// The length of time that these words give, in minutes. They end with "nữa".
+pub spec fn wait_in(words: [Clip]) -> Int? {
+  if words.last() != :more { return none }
+  (count, rest) = around(all_but_last(words), :hours) else return minutes_in(all_but_last(words))
+  hours = try number_in(count)
+  match rest {
+    [] => 60 * hours
+    [:half] => 60 * hours + 30
+    else => 60 * hours + (try minutes_in(rest))
+  }
+}
+
+spec fn minutes_in(words: [Clip]) -> Int? {
+  if words.last() == :minutes { below_sixty(all_but_last(words)) } else { none }
+}
+
+spec fn below_sixty(words: [Clip]) -> Int? {
+  number = try number_in(words)
+  if number < 60 { number } else { none }
+}
+
+// The words before the first `unit`, and those after it.
+pub spec fn around(words: [Clip], unit: Clip) -> ([Clip], [Clip])? {
+  at = try words.find(unit)
+  (words[..at], words[at + 1..])
+}
+
+spec fn all_but_last(words: [Clip]) -> [Clip] { words[..max(words.size - 1, 0)] }
+
+pub proof fn tells_times_apart() {
+  claim time_in([:ten, :one, :oclock, :midday]) == 11 * 60
+  claim time_in([:ten, :one, :oclock, :night, :tomorrow]) == 47 * 60
+  claim time_in([:ten, :one, :oclock, :morning]) is none
+  claim time_in([:seven, :oclock, :afternoon]) is none
+  claim time_in([:seven, :hours, :evening]) is none
+  claim wait_in([:one, :hours, :half, :more]) == 90
+  claim wait_in([:two, :more]) is none
 }
 
 // `time` is in minutes since today began, and `wait` is in minutes from now.

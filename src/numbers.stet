@@ -2,7 +2,7 @@
 must only panic explicitly
 
 import ./clips { Clip, only_essential }
-import ./hearing { Ear, listen, number_in, with_number }
+import ./hearing { Ear, is_number_word, listen, number_in, with_number }
 
 type Digit = Int where 0 <= it <= 9
 pub type Sayable = Int where 0 <= it <= 999
@@ -33,6 +33,7 @@ table last_word(tens: Digit, ones: Digit) -> Clip {
 
 pub fn say(n: Sayable, form: Form) -> List<Clip> {
   claim number_in(result) == n
+  claim every word in result { is_number_word(word) }
   claim every ear: Ear {
     if ear.number == 0 { listen(ear, result) == with_number(ear, n) }
   }

@@ -2,7 +2,7 @@
 must only panic explicitly
 
 import ./clips { Clip, only_essential }
-import ./hearing { Ear, Heard, listen }
+import ./hearing { Ear, Heard, listen, minutes_past_in, time_in, wait_in }
 import ./local_time { minutes_per_day }
 import ./numbers
 import ./style { Style }
@@ -28,6 +28,7 @@ table part_of_day(hour: Hour) -> Clip {
 
 // Every style says the part of the day, and "mai" for tomorrow, or the time would be ambiguous.
 pub fn say_time(time: Time, style: Style) -> List<Clip> {
+  claim time_in(result) == time
   claim every heard: Heard {
     listen(Ear { heard }, result) == Ear { heard: Heard { ..heard, time } }
   }
@@ -57,6 +58,7 @@ pub fn say_time(time: Time, style: Style) -> List<Clip> {
 }
 
 fn say_minutes_past(hour: Hour, minutes: Minutes, style: Style) -> List<Clip> {
+  claim minutes_past_in(result) == minutes
   claim every ear: Ear {
     if ear.number == 0 and not ear.is_room { listen(ear, result) == Ear { ..ear, number: minutes } }
   }
@@ -71,6 +73,7 @@ fn say_minutes_past(hour: Hour, minutes: Minutes, style: Style) -> List<Clip> {
 }
 
 pub fn say_wait(wait: Wait, style: Style) -> List<Clip> {
+  claim wait_in(result + [:more]) == wait
   claim listen(Ear {}, result) == Ear { hours: wait / 60, number: wait % 60 }
   claim if style is :briefest { result.size <= 6 and only_essential(result) }
 

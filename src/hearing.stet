@@ -2,9 +2,97 @@
 // the words mean, and has to stay apart from the code that chooses them.
 import ./clips { Clip }
 
+// `start` and `end` are in minutes since today began, and `wait` is in minutes from now.
+pub spec data Heard {
+  start: Int? = none,
+  end: Int? = none,
+  room: Int? = none,
+  wait: Int? = none,
+  is_busy: Bool = false,
+  is_free: Bool = false,
+  is_muddled: Bool = false,  // Some words made no sense, or something was told twice.
+}
+
+// A sentence is a run of phrases. Each has a lead, such as "lúc" or "phòng", which says what the
+// details after it are about. This is a listener who has `heard` those before the latest one.
+pub spec data Ear { heard: Heard = Heard {}, lead: Clip? = none, details: List<Clip> = [] }
+
+pub spec fn hear(sentence: [Clip]) -> Heard { understand(listen(Ear {}, sentence)) }
+
+pub spec fn listen(ear: Ear, clips: [Clip]) -> Ear {
+  last = clips.last() else return ear
+  before = listen(ear, clips[..clips.size - 1])
+  if is_detail(last) {
+    Ear { ..before, details: before.details + [last] }
+  } else {
+    Ear { heard: understand(before), lead: last }
+  }
+}
+
+pub spec fn is_detail(word: Clip) -> Bool {
+  is_number_word(word)
+    or word is :oclock | :hours | :minutes | :half | :more | :today | :tomorrow
+    or word is :morning | :midday | :afternoon | :evening | :night
+}
+
+pub spec fn only_details(words: [Clip]) -> Bool {
+  every word in words { is_detail(word) }
+}
+
+// What the listener knows if the latest phrase ends here.
+pub spec fn understand(ear: Ear) -> Heard {
+  with_phrase(ear.heard, ear.lead, ear.details) else Heard { ..ear.heard, is_muddled: true }
+}
+
+spec fn with_phrase(heard: Heard, lead: Clip?, details: [Clip]) -> Heard? {
+  if details.is_empty() {
+    return match lead {
+      some(:busy) => Heard { ..heard, is_busy: true }
+      some(:no_appointment) => Heard { ..heard, is_free: true }
+      some(:at_time | :room) => none
+      else => heard
+    }
+  }
+
+  // Before a time, "lúc" is "at" and "đến" is "until".
+  match try lead {
+    :at_time | :appointment if heard.start is none => Heard { ..heard, start: try time_in(details) }
+    :to if heard.end is none => Heard { ..heard, end: try time_in(details) }
+    :room if heard.room is none => Heard { ..heard, room: try number_in(details) }
+    :remaining | :resting if heard.wait is none => Heard { ..heard, wait: try wait_in(details) }
+    else => none
+  }
+}
+
+pub proof fn listens_in_order(ear: Ear, first: [Clip], second: [Clip]) {
+  about listen
+  claim listen(ear, first + second) == listen(listen(ear, first), second)
+
+  if not second.is_empty() { listens_in_order(ear, first, second[..second.size - 1]) }
+}
+
+pub proof fn gathers_details(ear: Ear, words: [Clip]) {
+  about listen(ear, words), only_details(words)
+  claim if only_details(words) {
+    listen(ear, words) == Ear { ..ear, details: ear.details + words }
+  }
+
+  if not words.is_empty() { gathers_details(ear, words[..words.size - 1]) }
+}
+
+// A listener who let these pass would let a wrong sentence be proved right.
+pub proof fn tells_a_start_from_an_end() {
+  claim hear([:at_time, :three, :oclock, :afternoon]) == Heard { start: 15 * 60 }
+  claim hear([:to, :three, :oclock, :afternoon]) == Heard { end: 15 * 60 }
+  claim hear([:busy, :three, :oclock, :afternoon]).is_muddled
+  claim hear([:room, :two, :three, :oclock, :afternoon]).is_muddled
+  claim hear([:room, :two, :room, :three]).is_muddled
+}
+
 // The number that these words make. It's none if they break the cooperative's rules, or aren't all
 // part of one number.
 pub spec fn number_in(words: [Clip]) -> Int? {
+  opaque
   match words {
     [:zero] => 0
     [hundreds, :hundred, ..] => 100 * (try digit_in(hundreds)) + (try after_hundreds(words[2..]))
@@ -77,7 +165,6 @@ pub spec fn is_number_word(word: Clip) -> Bool {
     or word is :zero | :ten | :tens | :hundred | :no_tens | :final_one | :final_four | :final_five
 }
 
-// A listener who let these pass would let a wrong sentence be proved right.
 pub proof fn tells_numbers_apart() {
   claim number_in([:one, :hundred, :no_tens, :two]) == 102
   claim number_in([:one, :hundred, :two]) == 120
@@ -89,6 +176,7 @@ pub proof fn tells_numbers_apart() {
 
 // The time that these words give, in minutes since today began. Without "mai", it's today.
 pub spec fn time_in(words: [Clip]) -> Int? {
+  opaque
   match try words.last() {
     :tomorrow => 24 * 60 + (try time_of_day_in(all_but_last(words)))
     :today => time_of_day_in(all_but_last(words))
@@ -123,6 +211,7 @@ pub spec fn minutes_past_in(words: [Clip]) -> Int? {
 
 // The length of time that these words give, in minutes. They end with "nữa".
 pub spec fn wait_in(words: [Clip]) -> Int? {
+  opaque
   if words.last() != :more { return none }
   (count, rest) = around(all_but_last(words), :hours) else return minutes_in(all_but_last(words))
   hours = try number_in(count)
@@ -158,85 +247,4 @@ pub proof fn tells_times_apart() {
   claim time_in([:seven, :hours, :evening]) is none
   claim wait_in([:one, :hours, :half, :more]) == 90
   claim wait_in([:two, :more]) is none
-}
-
-// `time` is in minutes since today began, and `wait` is in minutes from now.
-pub spec data Heard {
-  time: Int? = none,
-  room: Int? = none,
-  wait: Int? = none,
-  is_busy: Bool = false,
-  is_free: Bool = false,
-}
-
-// A listener partway through a sentence.
-pub spec data Ear {
-  heard: Heard = Heard {},
-  number: Int = 0,        // the number that's being said
-  hours: Int = 0,         // the number before the latest "giờ" or "tiếng"
-  is_room: Bool = false,  // whether `number` follows "phòng"
-}
-
-pub spec fn hear(sentence: [Clip]) -> Heard { listen(Ear {}, sentence).heard }
-
-pub spec fn listen(ear: Ear, clips: [Clip]) -> Ear {
-  last = clips.last() else return ear
-  next_word(listen(ear, clips[..clips.size - 1]), last)
-}
-
-pub spec fn next_word(ear: Ear, clip: Clip) -> Ear {
-  heard = ear.heard
-  match clip {
-    :zero => with_digit(ear, 0)
-    :one | :final_one => with_digit(ear, 1)
-    :two => with_digit(ear, 2)
-    :three => with_digit(ear, 3)
-    :four | :final_four => with_digit(ear, 4)
-    :five | :final_five => with_digit(ear, 5)
-    :six => with_digit(ear, 6)
-    :seven => with_digit(ear, 7)
-    :eight => with_digit(ear, 8)
-    :nine => with_digit(ear, 9)
-    :ten => with_number(ear, ear.number + 10)
-    :tens => with_number(ear, ear.number + 9 * ear.number.floor_mod(10))
-    :hundred => with_number(ear, ear.number * 100)
-    :no_tens | :minutes => ear
-    :half => with_number(ear, 30)
-    :oclock | :hours => Ear { heard, hours: ear.number }
-    :morning | :midday => with_time(ear, ear.hours)
-    :afternoon | :evening | :night => with_time(ear, ear.hours + 12)
-    :tomorrow => Ear { heard: Heard { ..heard, time: a_day_later(heard.time) } }
-    :more => Ear { heard: Heard { ..heard, wait: 60 * ear.hours + ear.number } }
-    :room => Ear { heard, is_room: true }
-    :busy => Ear { heard: Heard { ..heard, is_busy: true } }
-    :no_appointment => Ear { heard: Heard { ..heard, is_free: true } }
-    :today | :at_time | :in_place | :to | :appointment | :next_appointment | :yours_is | :you
-      | :please | :remaining | :resting => Ear { heard }
-  }
-}
-
-// Straight after another digit, as in "hai lăm", a digit makes that one the tens.
-spec fn with_digit(ear: Ear, digit: Int) -> Ear {
-  with_number(ear, ear.number + 9 * ear.number.floor_mod(10) + digit)
-}
-
-pub spec fn with_number(ear: Ear, number: Int) -> Ear {
-  Ear {
-    ..ear,
-    number,
-    heard: if ear.is_room { Heard { ..ear.heard, room: number } } else { ear.heard },
-  }
-}
-
-spec fn with_time(ear: Ear, hour: Int) -> Ear {
-  Ear { heard: Heard { ..ear.heard, time: 60 * hour + ear.number } }
-}
-
-spec fn a_day_later(time: Int?) -> Int? { (try time) + 24 * 60 }
-
-pub proof fn listens_in_order(ear: Ear, first: [Clip], second: [Clip]) {
-  about listen
-  claim listen(ear, first + second) == listen(listen(ear, first), second)
-
-  if not second.is_empty() { listens_in_order(ear, first, second[..second.size - 1]) }
 }

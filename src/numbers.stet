@@ -2,7 +2,7 @@
 must only panic explicitly
 
 import ./clips { Clip, only_essential }
-import ./hearing { Ear, is_number_word, listen, number_in, with_number }
+import ./hearing { is_number_word, number_in }
 
 type Digit = Int where 0 <= it <= 9
 pub type Sayable = Int where 0 <= it <= 999
@@ -34,10 +34,6 @@ table last_word(tens: Digit, ones: Digit) -> Clip {
 pub fn say(n: Sayable, form: Form) -> List<Clip> {
   claim number_in(result) == n
   claim every word in result { is_number_word(word) }
-  claim every ear: Ear {
-    if ear.number == 0 { listen(ear, result) == with_number(ear, n) }
-  }
-
   claim only_essential(result)
   claim if form is :clipped {
     result.size <= if n < 100 { 2 } else { 4 }
@@ -55,9 +51,6 @@ pub fn say(n: Sayable, form: Form) -> List<Clip> {
 
 fn say_below_hundred(n: Int, form: Form) -> List<Clip> {
   require 0 <= n < 100
-  claim every ear: Ear {
-    if ear.number.floor_mod(100) == 0 { listen(ear, result) == with_number(ear, ear.number + n) }
-  }
 
   tens = n / 10
   ones = n % 10

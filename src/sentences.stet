@@ -2,7 +2,7 @@
 must only panic explicitly
 
 import ./clips { Clip, only_essential }
-import ./hearing { Ear, hear, Heard, listen }
+import ./hearing { Ear, hear, Heard, listen, understand }
 import ./numbers
 import ./schedule { Room }
 import ./style { Style }
@@ -19,9 +19,9 @@ pub type Answer =
 // What a listener has to learn from any phrasing of the answer.
 pub spec fn meaning(answer: Answer) -> Heard {
   match answer {
-    :next(start, room) | :go_to(start, room) => Heard { time: start, room }
-    :rest(wait, start, room) => Heard { time: start, room, wait }
-    :busy(end, room) => Heard { time: end, room, is_busy: true }
+    :next(start, room) | :go_to(start, room) => Heard { start, room }
+    :rest(wait, start, room) => Heard { start, room, wait }
+    :busy(end, room) => Heard { end, room, is_busy: true }
     :free => Heard { is_free: true }
   }
 }
@@ -40,8 +40,11 @@ pub fn say(answer: Answer, style: Style) -> List<Clip> {
 }
 
 fn say_next(start: Time, room: Room, style: Style) -> List<Clip> {
-  claim every heard: Heard {
-    listen(Ear { heard }, result).heard == Heard { ..heard, time: start, room }
+  claim every ear: Ear {
+    heard = understand(ear)
+    if heard.start is none and heard.room is none {
+      understand(listen(ear, result)) == Heard { ..heard, start, room }
+    }
   }
 
   claim if style is :briefest { result.size <= 13 and only_essential(result) }
@@ -52,19 +55,27 @@ fn say_next(start: Time, room: Room, style: Style) -> List<Clip> {
     :briefest => [:appointment]
   }
 
-  prove every heard: Heard { listen(Ear { heard }, clips) == Ear { heard } }
+  prove every ear: Ear {
+    listen(ear, clips) == Ear { heard: understand(ear), lead: clips.last() }
+  }
+
   clips += times.say_time(start, style)
+  prove every ear: Ear {
+    heard = understand(ear)
+    if heard.start is none { understand(listen(ear, clips)) == Heard { ..heard, start } }
+  }
 
   if style is :full { clips.push(:in_place) }
-  prove every heard: Heard {
-    listen(Ear { heard }, clips).heard == Heard { ..heard, time: start }
+  prove every ear: Ear {
+    heard = understand(ear)
+    if heard.start is none { understand(listen(ear, clips)) == Heard { ..heard, start } }
   }
 
   clips + say_room(room, style)
 }
 
 fn say_go_to(start: Time, room: Room, style: Style) -> List<Clip> {
-  claim hear(result) == Heard { time: start, room }
+  claim hear(result) == Heard { start, room }
   claim if style is :briefest { result.size <= 13 and only_essential(result) }
 
   var clips: List<Clip> = match style {
@@ -73,15 +84,16 @@ fn say_go_to(start: Time, room: Room, style: Style) -> List<Clip> {
     :briefest => []
   }
 
-  prove listen(Ear {}, clips) == Ear {}
+  prove hear(clips) == Heard {}
   clips += say_room(room, style)
+  prove hear(clips) == Heard { room }
   clips.push(:at_time)  // Without a word between them, the room and the hour would run together.
-  prove listen(Ear {}, clips) == Ear { heard: Heard { room } }
+  prove listen(Ear {}, clips) == Ear { heard: Heard { room }, lead: :at_time }
   clips + times.say_time(start, style)
 }
 
 fn say_rest(wait: Wait, style: Style) -> List<Clip> {
-  claim listen(Ear {}, result) == Ear { heard: Heard { wait } }
+  claim hear(result) == Heard { wait }
   claim if style is :briefest { result.size <= 8 and only_essential(result) }
 
   var clips: List<Clip> = match style {
@@ -90,14 +102,14 @@ fn say_rest(wait: Wait, style: Style) -> List<Clip> {
     :briefest => [:remaining]
   }
 
-  prove listen(Ear {}, clips) == Ear {}
+  prove listen(Ear {}, clips) == Ear { lead: clips.last() }
   clips += times.say_wait(wait, style)
   clips.push(:more)
   clips
 }
 
 fn say_busy(end: Time, room: Room, style: Style) -> List<Clip> {
-  claim hear(result) == Heard { time: end, room, is_busy: true }
+  claim hear(result) == Heard { end, room, is_busy: true }
   claim if style is :briefest { result.size <= 14 and only_essential(result) }
 
   var clips: List<Clip> = match style {
@@ -110,12 +122,15 @@ fn say_busy(end: Time, room: Room, style: Style) -> List<Clip> {
   clips += say_room(room, style)
   prove hear(clips) == Heard { room, is_busy: true }
   clips.push(:to)
-  prove listen(Ear {}, clips) == Ear { heard: Heard { room, is_busy: true } }
+  prove listen(Ear {}, clips) == Ear { heard: Heard { room, is_busy: true }, lead: :to }
   clips + times.say_time(end, style)
 }
 
 fn say_room(room: Room, style: Style) -> List<Clip> {
-  claim every ear: Ear { listen(ear, result).heard == Heard { ..ear.heard, room } }
+  claim every ear: Ear {
+    heard = understand(ear)
+    if heard.room is none { understand(listen(ear, result)) == Heard { ..heard, room } }
+  }
 
   [Clip.room] + numbers.say(room, style.numbers)
 }

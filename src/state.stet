@@ -28,8 +28,8 @@ pub type Reply = say(List<Clip>) | cannot_say | no_speaker
 // Whether a listener learns the appointment's room and its start or its end, and nothing else.
 spec fn is_about(heard: Heard, appointment: Appointment, now: Int) -> Bool {
   start = appointment.start - start_of_day(now)
-  heard == Heard { time: start, room: appointment.room }
-    or heard == Heard { time: start + appointment.length, room: appointment.room, is_busy: true }
+  heard == Heard { start, room: appointment.room }
+    or heard == Heard { end: start + appointment.length, room: appointment.room, is_busy: true }
 }
 
 pub fn State.reply(self, therapist: Therapist, button: Button, now: Minute) -> Reply {

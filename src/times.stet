@@ -2,7 +2,7 @@
 must only panic explicitly
 
 import ./clips { Clip, only_essential }
-import ./hearing { Ear, Heard, listen, minutes_past_in, time_in, wait_in }
+import ./hearing { minutes_past_in, only_details, time_in, wait_in }
 import ./local_time { minutes_per_day }
 import ./numbers
 import ./style { Style }
@@ -28,40 +28,21 @@ table part_of_day(hour: Hour) -> Clip {
 
 // Every style says the part of the day, and "mai" for tomorrow, or the time would be ambiguous.
 pub fn say_time(time: Time, style: Style) -> List<Clip> {
-  claim time_in(result) == time
-  claim every heard: Heard {
-    listen(Ear { heard }, result) == Ear { heard: Heard { ..heard, time } }
-  }
-
+  claim time_in(result) == time and only_details(result)
   claim if style is :briefest { result.size <= 7 and only_essential(result) }
 
   hour = time % minutes_per_day / 60
   on_dial = if hour > 12 { hour - 12 } else { hour }
   var clips = numbers.say(on_dial, style.numbers)
   clips.push(:oclock)
-  prove every heard: Heard {
-    listen(Ear { heard }, clips) == Ear { heard, hours: on_dial }
-  }
-
   clips += say_minutes_past(hour, time % 60, style)
-  prove every heard: Heard {
-    listen(Ear { heard }, clips) == Ear { heard, hours: on_dial, number: time % 60 }
-  }
-
   clips.push(part_of_day(hour))
-  prove every heard: Heard {
-    listen(Ear { heard }, clips) == Ear { heard: Heard { ..heard, time: time % minutes_per_day } }
-  }
-
   if time >= minutes_per_day { clips.push(:tomorrow) } else if style is :full { clips.push(:today) }
   clips
 }
 
 fn say_minutes_past(hour: Hour, minutes: Minutes, style: Style) -> List<Clip> {
-  claim minutes_past_in(result) == minutes
-  claim every ear: Ear {
-    if ear.number == 0 and not ear.is_room { listen(ear, result) == Ear { ..ear, number: minutes } }
-  }
+  claim minutes_past_in(result) == minutes and only_details(result)
 
   if minutes == 0 { return [] }
   if minutes == 30 and hour != 0 and style is not :full { return [:half] }
@@ -73,8 +54,7 @@ fn say_minutes_past(hour: Hour, minutes: Minutes, style: Style) -> List<Clip> {
 }
 
 pub fn say_wait(wait: Wait, style: Style) -> List<Clip> {
-  claim wait_in(result + [:more]) == wait
-  claim listen(Ear {}, result) == Ear { hours: wait / 60, number: wait % 60 }
+  claim wait_in(result + [:more]) == wait and only_details(result)
   claim if style is :briefest { result.size <= 6 and only_essential(result) }
 
   hours = wait / 60

@@ -43,8 +43,20 @@ pub spec fn Appointment.overlaps(self, from: Int, to: Int) -> Bool {
   @start < to and from < @start + @length
 }
 
-// Whether this appointment is under way at `now`, and is the therapist's only one that is. `book`
-// never accepts a second.
+// Whether nobody is booked for two appointments at once. `State.rules` has every change keep this.
+pub spec fn Schedule.has_no_overlaps(self) -> Bool {
+  every who: Therapist {
+    every one: Appointment {
+      every other: Appointment {
+        if @stands(who, one) and @stands(who, other) and one != other {
+          one.start + one.length <= other.start or other.start + other.length <= one.start
+        }
+      }
+    }
+  }
+}
+
+// Whether this appointment is under way at `now`, and is the therapist's only one that is.
 pub spec fn Schedule.is_busy_with(
   self,
   therapist: Therapist,
@@ -56,6 +68,13 @@ pub spec fn Schedule.is_busy_with(
     and every other: Appointment {
       if @stands(therapist, other) and other.overlaps(now, now + 1) { other == appointment }
     }
+}
+
+// So on a saved schedule, a claim that supposes `is_busy_with` covers every appointment under way.
+pub proof fn only_one_is_under_way(schedule: Schedule, who: Therapist, it: Appointment, now: Int) {
+  require schedule.has_no_overlaps()
+  require schedule.stands(who, it) and it.overlaps(now, now + 1)
+  claim schedule.is_busy_with(who, it, now)
 }
 
 // Returns the therapist's appointments that take up any minute in `from..to`, apart from
@@ -93,6 +112,7 @@ pub fn Schedule.list_day(self, therapist: Therapist, midnight: Minute) -> List<L
 
 pub fn Schedule.book(edit self, therapist: Therapist, appointment: Appointment, now: Minute) {
   claim if succeeds { @stands(therapist, appointment) }
+  claim if (old self).has_no_overlaps() { @has_no_overlaps() }
 
   // The therapist had nothing else at that time.
   claim every other: Appointment {
@@ -101,10 +121,12 @@ pub fn Schedule.book(edit self, therapist: Therapist, appointment: Appointment, 
     }
   }
 
-  // No other appointment comes back, and none that's still to be kept is lost.
+  // No other appointment comes back, and none is lost but this therapist's from over 90 days ago.
   claim every who: Therapist {
     every other: Appointment {
-      if other.start + other.length > now and (who, other) != (therapist, appointment) {
+      is_forgotten =
+        who == therapist and other.start < now - 90 * 24 * 60 and not @stands(who, other)
+      if (who, other) != (therapist, appointment) and not is_forgotten {
         @stands(who, other) == (old self).stands(who, other)
       }
     }
@@ -122,7 +144,8 @@ pub fn Schedule.book(edit self, therapist: Therapist, appointment: Appointment, 
 // Without this, the table would fill up for good after some years.
 fn Schedule.forget_before(edit self, therapist: Therapist, cutoff: Int) {
   claim every key: (Int, Int) {
-    if key.1 >= cutoff { @bookings.row(key) == (old @bookings).row(key) }
+    is_old = key.0 == therapist and key.1 < cutoff
+    @bookings.row(key) == (old @bookings).row(key) or (is_old and @bookings.row(key) is none)
   }
 
   for key in @bookings.all().under(therapist).before((therapist, cutoff)).keys() {
@@ -131,6 +154,8 @@ fn Schedule.forget_before(edit self, therapist: Therapist, cutoff: Int) {
 }
 
 pub fn Schedule.cancel(edit self, therapist: Therapist, start: Minute) {
+  claim if (old self).has_no_overlaps() { @has_no_overlaps() }
+
   // Just that appointment is canceled.
   claim every who: Therapist {
     every it: Appointment {

@@ -17,9 +17,13 @@ pub type State {
 pub State is store.Tables
 
 pub State is saved_state.Stored {
-  // A Schedule's table is private, and its methods keep its rules.
-  fn rules(_before: State, _after: State, edit _tx: saved_state.Tx) {}
+  // This is proved of every change, including any that's added later. It never runs.
+  fn rules(before: State, after: State, edit _tx: saved_state.Tx) {
+    proved require if before.schedule.has_no_overlaps() { after.schedule.has_no_overlaps() }
+  }
 }
+
+pub proof fn new_state_has_no_overlaps() { claim State {}.schedule.has_no_overlaps() }
 
 pub const database = saved_state.Database<State>.new()
 

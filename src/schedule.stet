@@ -43,6 +43,13 @@ pub spec fn Appointment.overlaps(self, from: Int, to: Int) -> Bool {
   @start < to and from < @start + @length
 }
 
+// Whether the therapist has an appointment that starts then, and it isn't canceled.
+pub spec fn Schedule.has_one_at(self, therapist: Therapist, start: Minute) -> Bool {
+  @bookings.row((therapist, start)) is some(booking) and not booking.is_canceled
+}
+
+pub spec fn Schedule.is_full(self) -> Bool { @bookings.size() >= @bookings.max_rows }
+
 // Whether nobody is booked for two appointments at once. `State.rules` has every change keep this.
 pub spec fn Schedule.has_no_overlaps(self) -> Bool {
   every who: Therapist {
@@ -114,6 +121,19 @@ pub fn Schedule.book(edit self, therapist: Therapist, appointment: Appointment, 
   claim if succeeds { @stands(therapist, appointment) }
   claim if (old self).has_no_overlaps() { @has_no_overlaps() }
 
+  // A booking is refused only for the reason that's given.
+  claim if fails Refusal(reason) {
+    match reason {
+      :past => appointment.start + appointment.length <= now
+      :overlap => any other: Appointment {
+        (old self).stands(therapist, other)
+          and other.overlaps(appointment.start, appointment.start + appointment.length)
+      }
+      :full => (old self).is_full()
+      else => false
+    }
+  }
+
   // The therapist had nothing else at that time.
   claim every other: Appointment {
     if succeeds and (old self).stands(therapist, other) {
@@ -143,6 +163,7 @@ pub fn Schedule.book(edit self, therapist: Therapist, appointment: Appointment, 
 
 // Without this, the table would fill up for good after some years.
 fn Schedule.forget_before(edit self, therapist: Therapist, cutoff: Int) {
+  claim if @is_full() { (old self).is_full() }
   claim every key: (Int, Int) {
     is_old = key.0 == therapist and key.1 < cutoff
     @bookings.row(key) == (old @bookings).row(key) or (is_old and @bookings.row(key) is none)
@@ -154,6 +175,7 @@ fn Schedule.forget_before(edit self, therapist: Therapist, cutoff: Int) {
 }
 
 pub fn Schedule.cancel(edit self, therapist: Therapist, start: Minute) {
+  claim succeeds == (old self).has_one_at(therapist, start)
   claim if (old self).has_no_overlaps() { @has_no_overlaps() }
 
   // Just that appointment is canceled.

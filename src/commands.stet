@@ -1,22 +1,29 @@
 // Parses the lines that the front desk sends. README.md lists them.
 import ./buttons { Button }
+import ./changes { Change }
 import ./clips { Clip }
 import ./local_time { Minute }
 import ./refusal { Refusal }
 import ./schedule { Appointment, Length, Room, Therapist }
 import ./speakers { Space, Speaker }
 
-pub type Command =
-  | book(Therapist, Appointment)
-  | cancel(Therapist, start: Minute)
-  | move(from: Therapist, start: Minute, to: Therapist, Appointment)
-  | list(Therapist, midnight: Minute)
-  | set_speaker(Therapist, Speaker)
-  | hear(Therapist, Button)
+pub type Command = change(Change) | list(Therapist, midnight: Minute) | hear(Therapist, Button)
 
 pub fn parse(line: [u8]) -> Command fails Refusal {
   text = line.utf8() else fail :unknown
-  match text.words().list() {
+  words = text.words().list()
+  match words {
+    ["LIST", who, date] =>
+      :list(parse_therapist(who), local_time.parse_date(date) else fail :invalid)
+    ["HEAR", who, button] => {
+      :hear(parse_therapist(who), Button.from_number(parse_number(button)) else fail :invalid)
+    }
+    else => :change(parse_change(words))
+  }
+}
+
+fn parse_change(words: [Str]) -> Change fails Refusal {
+  match words {
     ["BOOK", who, date, clock, length, room] => {
       :book(parse_therapist(who), parse_appointment(date, clock, length, room))
     }
@@ -27,13 +34,8 @@ pub fn parse(line: [u8]) -> Command fails Refusal {
       parse_therapist(who),
       parse_appointment(date, clock, length, room),
     )
-    ["LIST", who, date] =>
-      :list(parse_therapist(who), local_time.parse_date(date) else fail :invalid)
     ["SPEAKER", who, space, installed] => {
       :set_speaker(parse_therapist(who), parse_speaker(space, installed))
-    }
-    ["HEAR", who, button] => {
-      :hear(parse_therapist(who), Button.from_number(parse_number(button)) else fail :invalid)
     }
     else => fail :unknown
   }
@@ -77,14 +79,14 @@ fn parse_clip_number(word: Str) -> u8 fails Refusal {
 }
 
 expect parse("SPEAKER 7 12 0-2,9,1")
-  == :set_speaker(7, Speaker { space: 12, installed: Set.of([u8(0), 1, 2, 9]) })
+  == :change(:set_speaker(7, Speaker { space: 12, installed: Set.of([u8(0), 1, 2, 9]) }))
 
 expect parse("SPEAKER 7 12 {each("3-2", "0-42", "1,", "-1", "1-2-3", "all")}") fails :invalid
 expect parse("SPEAKER 7 {each(0, 256)} 0-41") fails :invalid
 expect parse("HEAR 7 {each(0, 4)}") fails :invalid
 
 expect parse("BOOK 7 1970-01-01 10:00 60 204")
-  == :book(7, Appointment { start: 600, length: 60, room: 204 })
+  == :change(:book(7, Appointment { start: 600, length: 60, room: 204 }))
 
 expect parse("BOOK {each(0, 65_536)} 2027-03-01 10:00 60 204") fails :invalid
 

@@ -5,12 +5,13 @@ import server/auth_throttle
 import server/config
 import server/listener
 import server/rules
+import ./changes { Change }
 import ./clips
 import ./commands { Command }
-import ./local_time { Minute }
+import ./local_time
 import ./refusal { Refusal }
 import ./schedule { Appointment, Listed }
-import ./state { database, Reply, State }
+import ./state { database, Reply }
 
 const max_line_size = 4096
 
@@ -64,19 +65,15 @@ pub fn send_goodbye(_socket: net.Conn, _reason: listener.EndReason) {}
 
 fn run(command: Command) -> Text {
   match command {
-    :book(therapist, appointment) => {
-      save((state, now) => state.schedule.book(therapist, appointment, now))
+    :change(change) => {
+      save(change)
+      if change is :set_speaker(_, speaker) and not speaker.is_complete() {
+        "OK partial"
+      } else {
+        "OK"
+      }
     }
-    :cancel(therapist, start) => save((state, _) => state.schedule.cancel(therapist, start))
-    :move(from, start, to, appointment) => save((state, now) => {
-      state.schedule.cancel(from, start)
-      state.schedule.book(to, appointment, now)
-    })
     :list(therapist, midnight) => listing(database.state().schedule.list_day(therapist, midnight))
-    :set_speaker(therapist, speaker) => {
-      saved = save((state, _) => state.speakers.put(therapist, speaker))
-      if speaker.is_complete() { saved } else { "{saved} partial" }
-    }
     :hear(therapist, button) => {
       preview(database.state().reply(therapist, button, local_time.minute_of(Clock.now())))
     }
@@ -102,8 +99,10 @@ fn listing(day: [Listed]) -> Text {
   reply
 }
 
-// Makes one change, of which nothing is kept if `apply` fails.
-fn save(apply: pure fn(edit State, Minute) fails Refusal uses nothing) -> Text {
-  database.change(rules.no_caller(), (state, tx) => apply(edit state, local_time.minute_of(tx.now)))
-  "OK"
+// Returns once the change is on disk. Nothing is kept of one that's refused.
+fn save(change: Change) {
+  database.change(
+    rules.no_caller(),
+    (state, tx) => state.apply(change, local_time.minute_of(tx.now)),
+  )
 }

@@ -2,9 +2,11 @@
 import server/saved_state
 import server/store
 import ./buttons { Button, start_of_day }
+import ./changes { Change }
 import ./clips { Clip }
 import ./hearing { hear, Heard }
 import ./local_time { Minute }
+import ./refusal { Refusal }
 import ./schedule { Appointment, Schedule, Therapist }
 import ./sentences { meaning }
 import ./speakers { Speaker }
@@ -26,6 +28,60 @@ pub State is saved_state.Stored {
 pub proof fn new_state_has_no_overlaps() { claim State {}.schedule.has_no_overlaps() }
 
 pub const database = saved_state.Database<State>.new()
+
+// A refused move has made its cancellation. It's the store that discards a change that fails.
+pub fn State.apply(edit self, change: Change, now: Minute) {
+  // What the change names is booked or canceled, and the rest of the last 90 days and of the future
+  // stays as it was.
+  claim every who: Therapist {
+    every it: Appointment {
+      is_kept = (old @schedule).stands(who, it) and not change.cancels(who, it.start)
+      if succeeds and it.start >= now - 90 * 24 * 60 {
+        @schedule.stands(who, it) == (is_kept or change.books(who, it))
+      }
+    }
+  }
+
+  // The desk isn't told OK for a mistyped time, while the appointment that it meant still stands.
+  claim if succeeds and change is :cancel(who, start) | :move(who, start, _, _) {
+    (old @schedule).has_one_at(who, start)
+  }
+
+  claim every who: Therapist {
+    if change is :set_speaker(owner, speaker) and owner == who {
+      identical(@speakers.row(who), some(speaker))
+    } else {
+      identical(@speakers.row(who), (old @speakers).row(who))
+    }
+  }
+
+  // A change is refused only for cause. A move isn't in its own way.
+  claim if fails Refusal(reason) {
+    match (reason, change) {
+      (:missing | :canceled, :cancel(who, start) | :move(who, start, _, _)) => {
+        not (old @schedule).has_one_at(who, start)
+      }
+      (:past, :book(_, it) | :move(_, _, _, it)) => it.start + it.length <= now
+      (:overlap, :book(who, it) | :move(_, _, who, it)) => any other: Appointment {
+        (old @schedule).stands(who, other)
+          and not change.cancels(who, other.start)
+          and other.overlaps(it.start, it.start + it.length)
+      }
+      (:full, :book(_, _) | :move(_, _, _, _)) => (old @schedule).is_full()
+      else => false
+    }
+  }
+
+  match change {
+    :book(therapist, appointment) => @schedule.book(therapist, appointment, now)
+    :cancel(therapist, start) => @schedule.cancel(therapist, start)
+    :move(from, start, to, appointment) => {
+      @schedule.cancel(from, start)
+      @schedule.book(to, appointment, now)
+    }
+    :set_speaker(therapist, speaker) => @speakers.put(therapist, speaker)
+  }
+}
 
 pub type Reply = say(List<Clip>) | cannot_say | no_speaker
 

@@ -1,0 +1,20 @@
+// The changes that the desk can ask for.
+import ./local_time { Minute }
+import ./schedule { Appointment, Therapist }
+import ./speakers { Speaker }
+
+pub type Change =
+  | book(Therapist, Appointment)
+  | cancel(Therapist, start: Minute)
+  | move(from: Therapist, start: Minute, to: Therapist, Appointment)
+  | set_speaker(Therapist, Speaker)
+
+// Whether this asks for the appointment to be booked.
+pub spec fn Change.books(self, therapist: Therapist, appointment: Appointment) -> Bool {
+  self is :book(who, it) | :move(_, _, who, it) and who == therapist and it == appointment
+}
+
+// Whether this asks for the therapist's appointment at `start` to be canceled.
+pub spec fn Change.cancels(self, therapist: Therapist, start: Minute) -> Bool {
+  self is :cancel(who, at) | :move(who, at, _, _) and who == therapist and at == start
+}

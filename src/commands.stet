@@ -2,14 +2,69 @@
 import ./buttons { Button }
 import ./changes { Change }
 import ./clips { Clip }
-import ./local_time { Minute }
+import ./local_time { Minute, minute_named }
 import ./refusal { Refusal }
 import ./schedule { Appointment, Length, Room, Therapist }
 import ./speakers { Space, Speaker }
 
 pub type Command = change(Change) | list(Therapist, midnight: Minute) | hear(Therapist, Button)
 
+// Whether these words ask for this change.
+pub spec fn asks_for(words: [[u8]], change: Change) -> Bool {
+  match change {
+    :book(who, it) => words.size == 6 and words[0] == "BOOK" and describes(words[1..], who, it)
+    :cancel(who, start) =>
+      words.size == 4 and words[0] == "CANCEL" and names(words[1..], who, start)
+    :move(from, start, to, it) => words.size == 9
+      and words[0] == "MOVE"
+      and names(words[1..4], from, start)
+      and describes(words[4..], to, it)
+    :set_speaker(who, speaker) => words is ["SPEAKER", owner, space, ranges]
+      and parsed_int(owner) == who
+      and parsed_int(space) == speaker.space
+      and lists(ranges, speaker.installed)
+  }
+}
+
+spec fn names(words: [[u8]], therapist: Therapist, start: Minute) -> Bool {
+  words is [who, date, clock]
+    and parsed_int(who) == therapist
+    and minute_named(date, clock) == start
+}
+
+spec fn describes(words: [[u8]], therapist: Therapist, appointment: Appointment) -> Bool {
+  words is [_, _, _, length, room]
+    and names(words[..3], therapist, appointment.start)
+    and parsed_int(length) == appointment.length
+    and parsed_int(room) == appointment.room
+}
+
+spec fn lists(ranges: [u8], installed: Set<u8>) -> Bool {
+  every number: u8 {
+    installed.has(number) == ranges.parts(',').any(range => covers(range, number))
+  }
+}
+
+// A range is one number, or two with a dash between them.
+spec fn covers(range: [u8], number: u8) -> Bool {
+  (low, high) = range.cut('-')
+  parsed_int(low) is some(first)
+    and parsed_int(high else low) is some(last)
+    and first <= number <= last
+}
+
 pub fn parse(line: [u8]) -> Command fails Refusal {
+  claim if succeeds and result is :change(change) { asks_for(line.word_list(), change) }
+
+  // A well-formed BOOK, CANCEL or MOVE is always understood.
+  claim every change: Change {
+    if line.utf8() is not none
+        and change is not :set_speaker(_, _)
+        and asks_for(line.word_list(), change) {
+      succeeds and result == :change(change)
+    }
+  }
+
   text = line.utf8() else fail :unknown
   words = text.words().list()
   match words {
@@ -61,19 +116,40 @@ fn parse_appointment(date: Str, clock: Str, length: Str, room: Str) -> Appointme
 
 // `ranges` lists clips' numbers, as in 0-19,21,30-41.
 fn parse_speaker(space: Str, ranges: Str) -> Speaker fails Refusal {
+  claim if succeeds {
+    parsed_int(space) == result.space and lists(ranges, result.installed)
+  }
+
   var installed = Set<u8>()
   for range in ranges.split(',') {
+    invariant every number: u8 {
+      ranges.bytes.parts(',').any(part => covers(part, number))
+        == (installed.has(number) or _rest.remaining().any(part => covers(part, number)))
+    }
+
     (low, high) = range.cut('-')
     first = parse_clip_number(low)
     last = parse_clip_number(high else low)
     if first > last { fail :invalid }
-    for number in first..=last { installed.add(number) }
+    prove every number: u8 { covers(range, number) == (first <= number <= last) }
+    spec earlier = installed
+    for number in Int(first)..Int(last) + 1 {
+      invariant every n: u8 { installed.has(n) == (earlier.has(n) or first <= n < number) }
+
+      installed.add(u8(number))
+    }
+
+    prove every number: u8 {
+      installed.has(number) == (earlier.has(number) or first <= number <= last)
+    }
   }
 
   Speaker { space: Space.of(parse_number(space)) else fail :invalid, installed }
 }
 
 fn parse_clip_number(word: Str) -> u8 fails Refusal {
+  claim if succeeds { parsed_int(word) == result }
+
   number = parse_number(word)
   Clip.all.first_where(clip => clip.number == number)?.number else fail :invalid
 }

@@ -8,7 +8,24 @@ const minutes_ahead_of_utc = 7 * 60
 pub type Minute = Int where -10_000_000_000 <= it <= 10_000_000_000
 
 // Drops the seconds, as a clock does.
-pub fn minute_of(moment: Moment) -> Minute { moment.ms().floor_div(60_000) + minutes_ahead_of_utc }
+pub fn minute_of(moment: Moment) -> Minute {
+  claim 60_000 * result <= moment.ms() + 7 * 3_600_000 < 60_000 * (result + 1)
+
+  moment.ms().floor_div(60_000) + minutes_ahead_of_utc
+}
+
+// The minute that a date and a time name, if they're written as 2027-03-01 and 14:30 are.
+pub spec fn minute_named(date: [u8], clock: [u8]) -> Int? {
+  [h1, h2, ':', m1, m2] = clock else return none
+  hour = try two_digits(h1, h2)
+  minute = try two_digits(m1, m2)
+  if hour > 23 or minute > 59 { return none }
+  (time.epoch_day(try time.parsed_date(date)) * 24 + hour) * 60 + minute
+}
+
+spec fn two_digits(first: u8, second: u8) -> Int? {
+  if first.is_digit() and second.is_digit() { 10 * (first - '0') + (second - '0') } else { none }
+}
 
 // Reads a date such as 2027-03-01, and returns its first minute.
 pub fn parse_date(text: Str) -> Minute? {
@@ -17,6 +34,8 @@ pub fn parse_date(text: Str) -> Minute? {
 
 // Reads a date and a time such as 14:30.
 pub fn parse(date: Str, clock: Str) -> Minute? {
+  claim result == minute_named(date, clock)
+
   if clock.size != 5 or clock[2] != ':' { return none }
   hour = try clock.bytes[..2].parse_digits(10)
   minute = try clock.bytes[3..].parse_digits(10)

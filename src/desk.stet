@@ -5,13 +5,14 @@ import server/auth_throttle
 import server/config
 import server/listener
 import server/rules
+import server/saved_state
 import ./changes { Change }
 import ./clips
 import ./commands { Command }
 import ./local_time
 import ./refusal { Refusal }
 import ./schedule { Appointment, Listed }
-import ./state { database, Reply }
+import ./state { database, Reply, State }
 
 const max_line_size = 4096
 
@@ -22,6 +23,26 @@ pub const options: listener.Options = listener.Options {
 }
 
 pub fn handle_connection(edit connection: listener.Connection, tokens: config.Tokens) {
+  // Nothing is run for a client whose token wasn't accepted.
+  claim before run(_) { auth_throttle.verify_token_text returned :valid(_) }
+
+  // What's run is what the latest line asks for.
+  claim before run(command) {
+    last listener.Connection.read_line(_, _) returned line
+      and commands.parse(line) returns asked
+      and identical(asked, command)
+  }
+
+  // After signing in, a reply begins with OK only if the latest line's command was carried out.
+  claim before listener.Connection.send(_, reply) {
+    if sign_in returned true and reply.starts_with("OK") {
+      last listener.Connection.read_line(_, _) returned line
+        and commands.parse(line) returns asked
+        and last run(command) returned _
+        and identical(asked, command)
+    }
+  }
+
   if not sign_in(edit connection, tokens) { return }
   loop {
     connection.mark_idle()  // A shutdown doesn't wait for a connection that is between requests.
@@ -64,6 +85,9 @@ fn sign_in(edit connection: listener.Connection, tokens: config.Tokens) -> Bool 
 pub fn send_goodbye(_socket: net.Conn, _reason: listener.EndReason) {}
 
 fn run(command: Command) -> Text {
+  claim before save(saved) { command is :change(asked) and identical(saved, asked) }
+  claim if succeeds and command is :change(_) { save returned _ }
+
   match command {
     :change(change) => {
       save(change)
@@ -101,6 +125,11 @@ fn listing(day: [Listed]) -> Text {
 
 // Returns once the change is on disk. Nothing is kept of one that's refused.
 fn save(change: Change) {
+  claim before State.apply(_, applied, _) { identical(applied, change) }
+  claim if succeeds {
+    saved_state.Database.change returned _ and State.apply returned _
+  }
+
   database.change(
     rules.no_caller(),
     (state, tx) => state.apply(change, local_time.minute_of(tx.now)),

@@ -13,6 +13,11 @@ import ./desk
 import ./presses
 import ./state { database }
 
+// Only the desk can change what's saved, and only by a command. A press can't.
+claim never uses saved_state.Database.change except [desk.save]
+claim never uses desk.save except [desk.run]
+claim never uses desk.run except [desk.handle_connection]
+
 data Options is cli.Cli {
   listen: net.Address,  // where speakers send their presses, over UDP
   desk: net.Address,    // where the front desk connects, over TCP

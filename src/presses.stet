@@ -1,6 +1,7 @@
 // Answers button presses over UDP. A press changes nothing, so a speaker can safely repeat one.
 import net
 import tasks
+import server/saved_state
 import ./datagrams { Press }
 import ./local_time
 import ./state { database }
@@ -9,6 +10,8 @@ data Received { sender: net.Peer, press: Press }
 
 // Runs until it's canceled, or the socket fails.
 pub fn serve(socket: net.Socket) {
+  claim never uses saved_state.Store except [saved_state.Database.state]
+
   tasks.workers<Received>(
     limits: tasks.request_limits,
     () => next_press(socket),

@@ -4,7 +4,7 @@ import tasks
 import server/saved_state
 import ./datagrams { Press }
 import ./local_time
-import ./state { database }
+import ./state { database, State }
 
 data Received { sender: net.Peer, press: Press }
 
@@ -21,6 +21,13 @@ pub fn serve(socket: net.Socket) {
 
 // Anything but a press is dropped without a reply.
 fn next_press(socket: net.Socket) -> tasks.Next<Received> {
+  claim if result is :ok(received) {
+    last Udp.receive returned :ok(_, sender)
+      and identical(sender, received.sender)
+      and last datagrams.parse_press returned some(press)
+      and press == received.press
+  }
+
   var bytes = List<u8>()
   match Udp.receive(socket, edit bytes, datagrams.press_size) {
     :ok(_, sender) => {
@@ -34,6 +41,21 @@ fn next_press(socket: net.Socket) -> tasks.Next<Received> {
 
 // No reply is cached, since an appointment may have been canceled since the last press.
 fn answer(socket: net.Socket, received: Received) {
+  // The sender is told what its own press is due, by the saved schedule and the clock as they are
+  // now.
+  claim before Udp.reply(_, to, bytes) {
+    asked = received.press
+    identical(to, received.sender)
+      and last Clock.now returned moment
+      and last saved_state.Database<State>.state(_) returned saved
+      and bytes == datagrams.encode_reply(
+        asked,
+        saved.reply(asked.therapist, asked.button, local_time.minute_of(moment)),
+      )
+  }
+
+  claim Udp.reply.calls.size == 1
+
   Received { sender, press } = received
   now = local_time.minute_of(Clock.now())
   reply = database.state().reply(press.therapist, press.button, now)

@@ -19,6 +19,11 @@ fn Speaker.can_play(self, sentence: [Clip]) -> Bool {
   sentence.size <= @space and sentence.all(clip => @installed.has(clip.number))
 }
 
+// Whether this speaker has the space and the clips for the sentence.
+pub spec fn Speaker.suits(self, sentence: [Clip]) -> Bool {
+  sentence.size <= @space and every clip in sentence { @installed.has(clip.number) }
+}
+
 // Returns the fullest phrasing that this speaker can play. If there's none, it says nothing, since
 // part of a sentence could be heard as another time or room.
 pub fn Speaker.phrase(self, answer: Answer) -> List<Clip>? {
@@ -29,6 +34,18 @@ pub fn Speaker.phrase(self, answer: Answer) -> List<Clip>? {
 
   claim if result is some(sentence) { hear(sentence) == meaning(answer) }
   claim if @is_complete() { result is not none }
+
+  // A briefer phrasing is used only if no fuller one suits, and none only if none does.
+  claim result
+    == if @suits(sentences.say(answer, :full)) {
+      sentences.say(answer, :full)
+    } else if @suits(sentences.say(answer, :short)) {
+      sentences.say(answer, :short)
+    } else if @suits(sentences.say(answer, :briefest)) {
+      sentences.say(answer, :briefest)
+    } else {
+      none
+    }
 
   for style in Style.all {
     sentence = sentences.say(answer, style)

@@ -10,6 +10,7 @@ import ./refusal { Refusal }
 import ./schedule { Appointment, Schedule, Therapist }
 import ./sentences { meaning }
 import ./speakers { Speaker }
+import ./style { Style }
 
 pub type State {
   pub schedule: Schedule = Schedule(),
@@ -120,6 +121,11 @@ pub fn State.reply(self, therapist: Therapist, button: Button, now: Minute) -> R
   }
 
   claim if @speakers.row(therapist) is some(owned) and owned.is_complete() { result is :say(_) }
+  claim (result is :no_speaker) == (@speakers.row(therapist) is none)
+  claim if result is :cannot_say and @speakers.row(therapist) is some(owned) {
+    due = buttons.answer(@schedule, therapist, button, now)
+    every style: Style { not owned.suits(sentences.say(due, style)) }
+  }
 
   speaker = @speakers.get(therapist) else return :no_speaker
   answer = buttons.answer(@schedule, therapist, button, now)

@@ -57,3 +57,17 @@ pub spec fn only_essential(clips: [Clip]) -> Bool {
 pub fn transcript(clips: [Clip]) -> Text { clips.map(clip => Text(clip.words)).join(" ") }
 
 expect Clip.all.map(clip => Int(clip.number)) == List.filled_by(Clip.all.size, i => i)
+
+// Two clips never share a number, so a speaker plays the words that were chosen.
+claim every one: Clip {
+  every other: Clip {
+    if one.number == other.number { one == other }
+  }
+}
+
+// These are already recorded on speakers, in this order. A new clip goes after them.
+expect Clip.all[..42].map(clip => Text(clip.words)).join(", ")
+  == "không, một, hai, ba, bốn, năm, sáu, bảy, tám, chín, mười, mươi, trăm, linh, mốt, tư, lăm, "
+    + "giờ, tiếng, phút, rưỡi, sáng, trưa, chiều, tối, đêm, nay, mai, phòng, lúc, ở, đến, hẹn, "
+    + "lịch hẹn tiếp theo, của bạn là, bạn, mời, còn, được nghỉ, nữa, đang có hẹn, "
+    + "hôm nay và ngày mai không còn lịch hẹn nào nữa"

@@ -93,6 +93,13 @@ spec fn is_about(heard: Heard, appointment: Appointment, now: Int) -> Bool {
     or heard == Heard { end: start + appointment.length, room: appointment.room, is_busy: true }
 }
 
+// Whether a listener learns just that and perhaps the wait for it, and it's under way or to come.
+spec fn is_true_of(heard: Heard, appointment: Appointment, now: Int) -> Bool {
+  is_about(Heard { ..heard, wait: none }, appointment, now)
+    and (heard.wait is none or heard.wait == appointment.start - now)
+    and if heard.is_busy { appointment.overlaps(now, now + 1) } else { now <= appointment.start }
+}
+
 pub fn State.reply(self, therapist: Therapist, button: Button, now: Minute) -> Reply {
   claim if result is :say(sentence) {
     @speakers.row(therapist) is some(owned)
@@ -102,6 +109,25 @@ pub fn State.reply(self, therapist: Therapist, button: Button, now: Minute) -> R
 
   claim if result is :say(sentence) {
     hear(sentence) == meaning(buttons.answer(@schedule, therapist, button, now))
+  }
+
+  // Unless I'm told that I'm free, I hear the time and the room of an appointment that's mine and
+  // isn't canceled. This doesn't rest on `meaning`, which could be wrong along with a sentence.
+  claim if result is :say(sentence) and hear(sentence) != Heard { is_free: true } {
+    any it: Appointment {
+      @schedule.stands(therapist, it) and is_true_of(hear(sentence), it, now)
+    }
+  }
+
+  // I'm never told that I'm free, or of a later start, when one is still to come today or tomorrow.
+  claim every it: Appointment {
+    start = it.start - start_of_day(now)
+    if result is :say(sentence)
+        and @schedule.stands(therapist, it)
+        and now <= it.start
+        and start < 48 * 60 {
+      not hear(sentence).is_free and (hear(sentence).start else start) <= start
+    }
   }
 
   // No button tells me that I have no more appointments while one of mine is under way.

@@ -7,6 +7,7 @@ import server/scenarios {
   wait, write_bytes,
 }
 import ./clips { Clip, transcript }
+import ./sentences { Answer }
 
 with scenarios
 
@@ -329,5 +330,153 @@ test "a shutdown doesn't wait for an idle desk" {
     since = checkpoint()
     send_sigterm()
     expect since.exit_codes() == [0] and checkpoint().at - since.at < 1000
+  })
+}
+
+// The model's times are in minutes since 2027-03-01 began. It has two therapists, and starts on
+// either side of midnight, so that steps often meet.
+type Who = Int where 7 <= it <= 8
+type Slot = Int where 0 <= it <= 5
+type Minutes = Int where 1 <= it <= 45
+type Row = Int where 0 <= it <= 3  // which of the model's visits to name, if it has so many
+
+data Visit { who: Who, start: Int, length: Int, room: Int, is_canceled: Bool = false }
+
+type Step =
+  | book(Who, Slot, Minutes)
+  | cancel(Row)
+  | move(Row, Who, Slot, Minutes)
+  | pass(Minutes)
+  | lose_power
+
+type Steps = List<Step> where it.size <= 12
+
+fn date_of(minute: Int) -> Text { "2027-03-0{1 + minute / 1440}" }
+
+fn clock_of(minute: Int) -> Text {
+  "{(minute / 60 % 24).zero_pad(2)}:{(minute % 60).zero_pad(2)}"
+}
+
+fn Visit.name(self) -> Text { "{@who} {date_of(@start)} {clock_of(@start)}" }
+fn Visit.details(self) -> Text { "{@name()} {@length} {@room}" }
+
+type Model { now: Int = 23 * 60 + 20, visits: List<Visit> = [] }
+
+fn Model.standing(self, who: Who) -> List<Visit> {
+  @visits.filter(it => it.who == who and not it.is_canceled).sorted_by(it => it.start)
+}
+
+fn Model.book(edit self, visit: Visit) -> Text {
+  end = visit.start + visit.length
+  if end <= @now { return "ERR past" }
+  if @standing(visit.who).any(it => it.start < end and visit.start < it.start + it.length) {
+    return "ERR overlap"
+  }
+
+  @visits.retain(it => it.name() != visit.name())
+  @visits.push(visit)
+  "OK"
+}
+
+fn Model.cancel(edit self, name: Str) -> Text {
+  edit visit = @visits.first_where(it => it.name() == name) else return "ERR missing"
+  if visit.is_canceled { return "ERR canceled" }
+  visit.is_canceled = true
+  "OK"
+}
+
+fn Model.move(edit self, name: Str, visit: Visit) -> Text {
+  var draft = copy self
+  canceled = draft.cancel(name)
+  reply = if canceled == "OK" { draft.book(visit) } else { canceled }
+  if reply == "OK" { self = draft }
+  reply
+}
+
+fn Model.listing(self, who: Who, day: Int) -> Text {
+  visits = @visits.filter(it => it.who == who and it.start / 1440 == day).sorted_by(it => it.start)
+  var listing = "OK {visits.size}"
+  for it in visits {
+    status = if it.is_canceled { "canceled" } else { "booked" }
+    listing.add("\n{clock_of(it.start)} {it.length} {it.room} {status}")
+  }
+
+  listing
+}
+
+fn Model.answer(self, who: Who, button: u8) -> Answer {
+  midnight = @now / 1440 * 1440
+  visits = @standing(who)
+  coming = visits.first_where(it => it.start >= @now)
+  if visits.first_where(it => it.start <= @now < it.start + it.length) is some(current) {
+    if button != 1 or 1 <= @now - current.start <= 14 or coming is none {
+      return :busy(current.start + current.length - midnight, current.room)
+    }
+  }
+
+  next = coming else return :free
+  match button {
+    1 => :next(next.start - midnight, next.room)
+    2 => :go_to(next.start - midnight, next.room)
+    else => :rest(next.start - @now, next.start - midnight, next.room)
+  }
+}
+
+fn Model.name_at(self, row: Row) -> Text { @visits.get(row)?.name() else "7 2027-03-01 09:00" }
+
+// Takes the step in the model and on the server, which have to reply alike.
+fn Model.take_step(edit self, step: Step, room: Int) {
+  match step {
+    :book(who, slot, length) => {
+      visit = Visit { who, start: 23 * 60 + 30 + 10 * slot, length, room }
+      expect from_desk("BOOK {visit.details()}") == @book(visit)
+    }
+    :cancel(row) => {
+      name = @name_at(row)
+      expect from_desk("CANCEL {name}") == @cancel(name)
+    }
+    :move(row, who, slot, length) => {
+      name = @name_at(row)
+      visit = Visit { who, start: 23 * 60 + 30 + 10 * slot, length, room }
+      expect from_desk("MOVE {name} {visit.details()}") == @move(name, visit)
+    }
+    :pass(minutes) => @now += minutes
+    :lose_power => {
+      power_loss()
+      start([])
+    }
+  }
+}
+
+fn Model.expect_same_as_server(self) {
+  set_clock("{clock_of(@now)}:00", date_of(@now))
+  for who in 7..=8 {
+    for day in 0..2 {
+      expect from_desk("LIST {who} {date_of(1440 * day)}") == @listing(who, day)
+    }
+
+    for button in u8(1)..=3 {
+      words = transcript(sentences.say(@answer(who, button), :full))
+      expect hear(u8(who), button) == words
+      expect from_desk("HEAR {who} {button}") == "OK {words}"
+    }
+  }
+}
+
+test "the desk and the buttons agree with a plain list of visits" (steps: Steps) {
+  with_server(() => {
+    var model = Model {}
+    for who in 7..=8 { expect from_desk("SPEAKER {who} 255 0-41") == "OK" }
+    model.expect_same_as_server()
+    for at, step in steps {
+      model.take_step(step, room: 101 + at)
+      model.expect_same_as_server()
+    }
+
+    // Steps alone seldom land inside an appointment that has another after it.
+    while model.visits.any(it => model.now < it.start + it.length) {
+      model.now += 7
+      model.expect_same_as_server()
+    }
   })
 }

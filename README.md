@@ -69,20 +69,34 @@ A command is one line, and the reply is `OK` or `ERR` and a word. Dates and time
 src/refusal.stet explains the usual errors. The connection closes after `ERR unknown`, after a failed sign-in (`denied` or `later`), after `ERR down`, and after ten idle minutes. After `ERR down` or no reply, a change may or may not have been saved, so look with LIST. The schedule holds a million appointments.
 
 ## What's proved
-These hold for every schedule and minute, given that the library's tables work as they say.
-- A reply has only clips that the desk registered for that speaker, and no more than its space.
-- In every phrasing, a listener hears the exact time, day and room, and for a break its minutes. src/hearing.stet says what a listener understands by each clip.
+These hold for every schedule and minute, given that the library's store and its check of a token work as they say.
+
+**What a therapist hears.** src/hearing.stet says what a listener understands. It hears "một trăm hai" as 120, takes each part of the day only with its own hours, and tells a start ("lúc") from an end ("đến"). It passes over words that carry no fact, such as "mời bạn".
+- In every phrasing, a listener hears the exact time, day and room, whether that time is a start or an end, and for a break its minutes. Every number follows the rules for *linh*, *mốt*, *tư* and *lăm*.
 - What's announced is that therapist's own appointment, and isn't canceled. The one announced as next is the earliest that's still to start.
 - Nobody is told that they're free while an appointment is under way, or is still to start today or tomorrow. During an appointment, the room and break buttons tell of it.
-- Less than 15 minutes into an appointment, every sentence gives its room, and its start or its end. Button 1 follows the table above. Both take it that the therapist has only one appointment under way, which the rule on bookings below sees to.
+- Less than 15 minutes into an appointment, every sentence gives its room, and its start or its end. Button 1 follows the table above. Both rest on there being no overlaps, which is proved below.
+
+**What a speaker is sent.**
+- A reply has only clips that the desk registered for that speaker, and no more than its space. It has the fullest phrasing that fits.
 - A speaker with space for 21 clips, and the 35 clips of the briefest style, has a phrasing for every answer.
-- A booking that's accepted overlaps none of that therapist's others, and leaves every other unfinished appointment as it was. A cancellation takes away just the one that it names.
+- A datagram is taken as a press exactly when it's laid out as above. A press that's answered gets one reply, addressed to its sender, from the saved schedule and the clock as they are then.
+- The reply repeats the press's button, owner and tag. Its status is 2 exactly when the owner has no speaker, and 1 exactly when no phrasing fits.
+
+**What the desk changes.**
+- No change to the saved schedule gives a therapist two appointments at once, and a new schedule has none. A command that's added later has to prove that too. Nothing checks a folder of data that some other program wrote.
+- BOOK, CANCEL, MOVE and SPEAKER do what their line spells. They change no other speaker, and no other appointment that's to come or started in the last 90 days. A CANCEL or MOVE that names no standing appointment is refused.
+- A well-formed BOOK, CANCEL or MOVE is understood, and the schedule refuses it only if the error that it gives is true.
+- A change is made only on a connection whose token was accepted, and never by a press. It gets `OK` only after the store has said that it's saved.
 
 ## What's only tested
-- That the Vietnamese is well formed: the number words, the wording, and which words go with which clip. No native speaker has checked it.
-- Reading the clock, dates, commands and presses, and a reply's header.
-- Signing in, that a valid booking is accepted, and that the desk's commands call the right functions.
-- That confirmed changes survive a crash or a power failure, and that a move is all or nothing, even with speakers and other desks at work.
+- That the store keeps what it has confirmed through a crash or a power failure, and discards all of a refused move, even with speakers and other desks at work.
+- The rest of the wording, and which words go with which clip. No native speaker has checked those, or the listener.
+- That each datagram's bytes get from the socket to the code that reads and answers it.
+- That a change is given the right time of day, by which it judges what's past or over 90 days old.
+- LIST and HEAR, that a right token and a well-formed SPEAKER are accepted, and when `OK partial` is sent.
+
+src/main.tests also compares the whole server with a plain list of appointments, on generated commands, presses and power failures.
 
 ## The code
-A press goes from presses.stet (the socket) and datagrams.stet to state.stet. There buttons.stet finds the answer in schedule.stet, and speakers.stet chooses among the phrasings of sentences.stet, which are built from times.stet and numbers.stet. The desk's lines go through desk.stet and commands.stet.
+A press goes from presses.stet (the socket) and datagrams.stet to state.stet. There buttons.stet finds the answer in schedule.stet, and speakers.stet chooses among the phrasings of sentences.stet, which are built from times.stet and numbers.stet. The desk's lines go through desk.stet and commands.stet, and state.stet applies the changes of changes.stet.

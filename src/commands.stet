@@ -131,16 +131,11 @@ fn parse_speaker(space: Str, ranges: Str) -> Speaker fails Refusal {
     first = parse_clip_number(low)
     last = parse_clip_number(high else low)
     if first > last { fail :invalid }
-    prove every number: u8 { covers(range, number) == (first <= number <= last) }
     spec earlier = installed
     for number in Int(first)..Int(last) + 1 {
       invariant every n: u8 { installed.has(n) == (earlier.has(n) or first <= n < number) }
 
       installed.add(u8(number))
-    }
-
-    prove every number: u8 {
-      installed.has(number) == (earlier.has(number) or first <= number <= last)
     }
   }
 

@@ -86,7 +86,6 @@ fn say_go_to(start: Time, room: Room, style: Style) -> List<Clip> {
 
   prove hear(clips) == Heard {}
   clips += say_room(room, style)
-  prove hear(clips) == Heard { room }
   clips.push(:at_time)  // Without a word between them, the room and the hour would run together.
   prove listen(Ear {}, clips) == Ear { heard: Heard { room }, lead: :at_time }
   clips + times.say_time(start, style)
@@ -120,7 +119,6 @@ fn say_busy(end: Time, room: Room, style: Style) -> List<Clip> {
 
   prove hear(clips) == Heard { is_busy: true }
   clips += say_room(room, style)
-  prove hear(clips) == Heard { room, is_busy: true }
   clips.push(:to)
   prove listen(Ear {}, clips) == Ear { heard: Heard { room, is_busy: true }, lead: :to }
   clips + times.say_time(end, style)

@@ -86,7 +86,7 @@ These hold for every schedule and minute, given that the library's store and its
 **What the desk changes.**
 - No change to the saved schedule gives a therapist two appointments at once, and a new schedule has none. A command that's added later has to prove that too. Nothing checks a folder of data that some other program wrote.
 - BOOK, CANCEL, MOVE and SPEAKER do what their line spells. They change no other speaker, and no other appointment that's to come or started in the last 90 days. A CANCEL or MOVE that names no standing appointment is refused.
-- A well-formed BOOK, CANCEL or MOVE is understood, and the schedule refuses it only if the error that it gives is true.
+- A well-formed BOOK, CANCEL or MOVE is understood, and the schedule refuses it only for cause: it's over already, it overlaps, it names nothing that stands, or the schedule is full.
 - A change is made only on a connection whose token was accepted, and never by a press. It gets `OK` only after the store has said that it's saved.
 
 ## What's only tested

@@ -29,7 +29,7 @@ pub spec fn listen(ear: Ear, clips: [Clip]) -> Ear {
   }
 }
 
-pub spec fn is_detail(word: Clip) -> Bool {
+spec fn is_detail(word: Clip) -> Bool {
   is_number_word(word)
     or word is :oclock | :hours | :minutes | :half | :more | :today | :tomorrow
     or word is :morning | :midday | :afternoon | :evening | :night
@@ -185,14 +185,14 @@ pub spec fn time_in(words: [Clip]) -> Int? {
 }
 
 // The hour, "giờ", any minutes, and the part of the day.
-pub spec fn time_of_day_in(words: [Clip]) -> Int? {
+spec fn time_of_day_in(words: [Clip]) -> Int? {
   part = try words.last()
   (dial, minutes) = try around(all_but_last(words), :oclock)
   60 * (try hour_of(try number_in(dial), part)) + (try minutes_past_in(minutes))
 }
 
 // Each part of the day has its own hours. "Mười một giờ chiều" is no time at all.
-pub spec fn hour_of(dial: Int, part: Clip) -> Int? {
+spec fn hour_of(dial: Int, part: Clip) -> Int? {
   match (part, dial) {
     (:morning, 0..=10) | (:midday, 11..=12) => dial
     (:afternoon, 1..=5) | (:evening, 6..=9) | (:night, 10..=11) => dial + 12
@@ -232,7 +232,7 @@ spec fn below_sixty(words: [Clip]) -> Int? {
 }
 
 // The words before the first `unit`, and those after it.
-pub spec fn around(words: [Clip], unit: Clip) -> ([Clip], [Clip])? {
+spec fn around(words: [Clip], unit: Clip) -> ([Clip], [Clip])? {
   at = try words.find(unit)
   (words[..at], words[at + 1..])
 }

@@ -93,7 +93,8 @@ spec fn is_about(heard: Heard, appointment: Appointment, now: Int) -> Bool {
     or heard == Heard { end: start + appointment.length, room: appointment.room, is_busy: true }
 }
 
-// Whether a listener learns just that and perhaps the wait for it, and it's under way or to come.
+// Like `is_about`, but the wait for it may be heard too. A start is heard only if it's still to
+// come, and an end only if the appointment is under way.
 spec fn is_true_of(heard: Heard, appointment: Appointment, now: Int) -> Bool {
   is_about(Heard { ..heard, wait: none }, appointment, now)
     and (heard.wait is none or heard.wait == appointment.start - now)
@@ -148,6 +149,10 @@ pub fn State.reply(self, therapist: Therapist, button: Button, now: Minute) -> R
 
   claim if @speakers.row(therapist) is some(owned) and owned.is_complete() { result is :say(_) }
   claim (result is :no_speaker) == (@speakers.row(therapist) is none)
+  claim if result is :say(sentence) and @speakers.row(therapist) is some(owned) {
+    owned.phrase(buttons.answer(@schedule, therapist, button, now)) == sentence
+  }
+
   claim if result is :cannot_say and @speakers.row(therapist) is some(owned) {
     due = buttons.answer(@schedule, therapist, button, now)
     every style: Style { not owned.suits(sentences.say(due, style)) }

@@ -324,6 +324,28 @@ test "a datagram that isn't a press gets no reply, and doesn't hold up the next"
   })
 }
 
+// Sends the datagrams all at once, each from a port of its own.
+fn send_burst(datagrams: [List<u8>]) {
+  for at, _ in datagrams { udp_connect_to("stray-{at}", 7000) }
+  _ = tasks.map_index(datagrams.size, at => write_bytes("stray-{at}", datagrams[at], 0s).bytes())
+}
+
+// Presses a button after `book_evening`, and returns the milliseconds that its answer took.
+fn time_a_press() -> Int {
+  since = checkpoint()
+  expect hear(7, 1) == at_half_past_four
+  checkpoint().at - since.at
+}
+
+test "a burst of junk doesn't delay the press behind it" {
+  with_server(() => {
+    book_evening()
+    when_quiet = time_a_press()
+    send_burst(List.filled(200, copy "junk".bytes))
+    expect time_a_press() == when_quiet
+  })
+}
+
 test "a shutdown doesn't wait for an idle desk" {
   with_server(() => {
     expect send("desk", "SIGNIN {token}") == "OK"

@@ -346,6 +346,30 @@ test "a burst of junk doesn't delay the press behind it" {
   })
 }
 
+// A press, or something like one that has another letter, button, owner or size.
+data Stray {
+  is_reply: Bool,
+  button: u8 where it <= 4,
+  owner: u8 where it <= 8,
+  size: Int where 1 <= it <= 8,
+}
+
+fn Stray.bytes(self) -> List<u8> {
+  bytes: List<u8> = [if @is_reply { 'R' } else { 'P' }, @button, 0, @owner, 3, 4, 5, 6]
+  bytes[..@size]
+}
+
+test "a press is answered as soon as ever, whatever else has arrived" (one: Stray, other: Stray) {
+  with_server(() => {
+    book_evening()
+    when_quiet = time_a_press()
+
+    // The simulated socket holds 256 datagrams.
+    send_burst(List.filled_by(200, at => if at % 2 == 0 { one.bytes() } else { other.bytes() }))
+    expect time_a_press() == when_quiet
+  })
+}
+
 test "a shutdown doesn't wait for an idle desk" {
   with_server(() => {
     expect send("desk", "SIGNIN {token}") == "OK"

@@ -19,7 +19,8 @@ pub fn serve(socket: net.Socket) {
   )
 }
 
-// Anything but a press is dropped without a reply.
+// Anything but a press is dropped without a reply. It mustn't give `:not_yet`, since the pool
+// pauses after each of those while presses wait.
 fn next_press(socket: net.Socket) -> tasks.Next<Received> {
   claim if result is :ok(received) {
     last Udp.receive returned :ok(_, sender)
@@ -28,14 +29,15 @@ fn next_press(socket: net.Socket) -> tasks.Next<Received> {
       and press == received.press
   }
 
-  var bytes = List<u8>()
-  match Udp.receive(socket, edit bytes, datagrams.press_size) {
-    :ok(_, sender) => {
-      press = datagrams.parse_press(bytes) else return :not_yet
-      :ok(Received { sender, press })
+  loop {
+    var bytes = List<u8>()
+    match Udp.receive(socket, edit bytes, datagrams.press_size) {
+      :ok(_, sender) => {
+        if datagrams.parse_press(bytes) is some(press) { return :ok(Received { sender, press }) }
+      }
+      :refused | :timed_out => return :not_yet
+      :closed | :canceled | :malformed => return :done
     }
-    :refused | :timed_out => :not_yet
-    :closed | :canceled | :malformed => :done
   }
 }
 

@@ -85,6 +85,19 @@ test "a line that isn't a command closes the connection, and the lines after it 
   })
 }
 
+// Lines that book therapist 7 for a minute each, from 17:00 on.
+fn batch_of(count: Int) -> Text {
+  List.filled_by(count, at => "BOOK 7 2027-03-01 17:{at.zero_pad(2)} 1 3\n").join("")
+}
+
+test "a saved change is confirmed without waiting for the lines that were sent after it" {
+  with_server(() => {
+    expect send("desk", "SIGNIN {token}") == "OK"
+    set_disk_fault(:slow(1s))
+    expect write_bytes("desk", batch_of(30), 10s).bytes() == "OK\n"
+  })
+}
+
 test "the desk cancels and moves appointments, and a refused move changes nothing" {
   with_server(() => {
     for clock in ["17:00", "18:00", "19:00"] {

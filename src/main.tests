@@ -3,8 +3,8 @@
 import tasks
 import time
 import server/scenarios {
-  checkpoint, close, move_clock, power_loss, send_sigterm, set_disk_fault, start, udp_connect_to,
-  wait, write_bytes,
+  checkpoint, close, kill, move_clock, power_loss, send_sigterm, set_disk_fault, start,
+  udp_connect_to, wait, write_bytes, write_bytes_until,
 }
 import ./clips { Clip, transcript }
 import ./sentences { Answer }
@@ -95,6 +95,39 @@ test "a saved change is confirmed without waiting for the lines that were sent a
     expect send("desk", "SIGNIN {token}") == "OK"
     set_disk_fault(:slow(1s))
     expect write_bytes("desk", batch_of(30), 10s).bytes() == "OK\n"
+  })
+}
+
+type BatchSize = Int where 1 <= it <= 20
+type Seconds = Int where 0 <= it <= 10
+type Stop = shutdown | crash | power_failure
+
+test "however a batch is cut short, at most one saved change goes unconfirmed" (
+  count: BatchSize,
+  seconds: Seconds,
+  stop: Stop,
+) {
+  with_server(() => {
+    expect send("desk", "SIGNIN {token}") == "OK"
+    set_disk_fault(:slow(1s))
+
+    // The desk reads all along, since a reset would discard the replies that it hadn't read.
+    (replies, _) = tasks.all(
+      () => write_bytes_until("desk", batch_of(count), 30s, _ => false).bytes(),
+      () => {
+        wait(1s * seconds + 500ms)
+        match stop {
+          :shutdown => send_sigterm()
+          :crash => kill()
+          :power_failure => power_loss()
+        }
+      },
+    )
+    set_disk_fault(:ok)
+    start([])
+    confirmed = replies.utf8_lossy().count("OK\n")
+    saved = from_desk("LIST 7 2027-03-01", "later").count("booked")
+    expect confirmed <= saved <= confirmed + 1
   })
 }
 

@@ -54,7 +54,7 @@ An appointment is under way from its start until it ends or is canceled. During 
 This rule has a limit, since a press can't show whether the therapist has reached the room. One who is 15 or more minutes late, and has a later appointment today or tomorrow, hears only of the later one from button 1, though a customer may still be waiting. The same goes for a walk-in that's booked with a start 15 or more minutes ago. Buttons 2 and 3 still tell of the one under way.
 
 ## The desk's protocol
-A command is one line, and the reply is `OK` or `ERR` and a word. Dates and times are written `2027-03-01 14:30`.
+A command is one line, and the reply is `OK` or `ERR` and a word. Dates and times are written `2027-03-01 14:30`. Several lines may be sent at once, and each is answered as soon as it's done. Stay connected until the last reply, since once a reply can't be delivered, the lines after it aren't run.
 
 | Command | What it does |
 |-|-|

@@ -47,6 +47,7 @@ pub fn handle_connection(edit connection: listener.Connection, tokens: config.To
   loop {
     connection.mark_idle()  // A shutdown doesn't wait for a connection that is between requests.
     line = connection.read_line(max_line_size)
+    connection.flush()  // Earlier replies mustn't wait for this line's change to reach the disk.
     reply = run(commands.parse(line)) catch e {
       match e {
         // The client may be speaking another protocol, so its later lines mustn't run as commands.

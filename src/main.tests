@@ -159,6 +159,32 @@ test "whatever fails, a move happens whole or not at all, and a confirmed one is
   })
 }
 
+test "a change that wasn't confirmed is settled by sending it again, and not by LIST alone" {
+  with_server(() => {
+    expect from_desk("BOOK 7 2027-03-01 17:00 60 3") == "OK"
+    move = "MOVE 7 2027-03-01 17:00 7 2027-03-01 17:30 60 4"
+
+    // The first reply, and the reply to a repeat once the disk is well again.
+    cases: List<(scenarios.DiskFault, Text, Text)> = [
+      (:slow(60s), "", "ERR canceled"),
+      (:error, "ERR down", "OK"),
+      (:full, "ERR down", "OK"),
+    ]
+    (fault, first, settled) = each(cases)
+    set_disk_fault(fault)
+    expect from_desk(move) == first
+    expect from_desk("LIST 7 2027-03-01") == "OK 1\n17:00 60 3 booked"
+    expect from_desk(move) == first
+
+    set_disk_fault(:ok)
+    wait(1m)
+    expect from_desk(move) == settled
+    power_loss()
+    start([])
+    expect from_desk("LIST 7 2027-03-01") == "OK 2\n17:00 60 3 canceled\n17:30 60 4 booked"
+  })
+}
+
 test "the desk registers a speaker, and reads what it would say" {
   with_server(() => {
     expect from_desk("BOOK 7 2027-03-01 16:25 60 3") == "OK"

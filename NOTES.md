@@ -1,7 +1,9 @@
 # Notes
 
 ## Open questions about the spec
-None.
+- **Should a small or incomplete speaker get more phrasings?** There are three, and it beeps if none suits. With space for 12 clips, button 3 beeps for a far-off appointment, though the time and the room would fit without the length of the break. If it also lacks *rưỡi*, every button beeps for 14:30 tomorrow, though *ba mươi* would do. The desk is warned by `OK partial`.
+- **Should the desk be able to cancel or move an appointment that's over?** It can, which lets it mark a no-show. But if a regular customer comes at the same time each day, a CANCEL with yesterday's date gets `OK`, and today's appointment is still announced. The alternative is `ERR past`.
+- **Can the server's clock be trusted after a power failure?** It's taken as right. If the machine starts with an old date, every therapist hears that they have no more appointments. The alternative is to beep while the clock is well behind the latest saved change.
 
 ## Rules that must always hold
 1. My speaker is never asked to play a clip that it doesn't have, or more clips than it can hold.

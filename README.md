@@ -94,7 +94,8 @@ These hold for every schedule and minute, given that the library's store and its
 ## What's only tested
 - That the store keeps what it has confirmed through a crash or a power failure, and discards all of a refused move, even with speakers and other desks at work.
 - The rest of the wording, and which words go with which clip. No native speaker has checked those, or the listener.
-- That each datagram's bytes get from the socket to the code that reads and answers it.
+- That each datagram's bytes get from the socket to the code that reads and answers it, and that junk doesn't hold up a press. A flood that's faster than the server can read still loses presses.
+- That the desk's replies aren't held back, and that repeating an unconfirmed change settles it.
 - That a change is given the right time of day, by which it judges what's past or over 90 days old.
 - LIST and HEAR, that a right token and a well-formed SPEAKER are accepted, and when `OK partial` is sent.
 

@@ -1,9 +1,7 @@
 # Notes
 
 ## Open questions about the spec
-- **Should a small or incomplete speaker get more phrasings?** There are three, and it beeps if none suits. With space for 12 clips, button 3 beeps for a far-off appointment, though the time and the room would fit without the length of the break. If it also lacks *rưỡi*, every button beeps for 14:30 tomorrow, though *ba mươi* would do. The desk is warned by `OK partial`.
-- **Should the desk be able to cancel or move an appointment that's over?** It can, which lets it mark a no-show. But if a regular customer comes at the same time each day, a CANCEL with yesterday's date gets `OK`, and today's appointment is still announced. The alternative is `ERR past`.
-- **Can the server's clock be trusted after a power failure?** It's taken as right. If the machine starts with an old date, every therapist hears that they have no more appointments. The alternative is to beep while the clock is well behind the latest saved change.
+- **Should button 3 also fall back on button 1 during an appointment?** The ticket gives the fallback "during a break", but its "never beeps at the break button" names no time. It's built for breaks only, and rule 10 says so. During an appointment, a speaker that can't say its room and end still beeps at button 3, even if button 1 would speak. That can happen if it lacks a clip such as *đang có hẹn*, or has space for fewer than 14. In minutes 1 to 14, rules 5 and 9 forbid telling of the next one. After that, a late therapist would hear just what they hear on a break, and might rest while a customer waits. The alternative is to say what button 1 says whenever button 3 would beep.
 
 ## Rules that must always hold
 1. My speaker is never asked to play a clip that it doesn't have, or more clips than it can hold.
@@ -15,6 +13,9 @@
 7. Once the desk has been told OK, the change isn't lost, and only the desk can make one.
 8. No button tells me that I have no more appointments while one of mine is under way.
 9. Less than 15 minutes into an appointment, every sentence that I hear is about that appointment.
+10. During a break, my speaker never beeps at the break button when it could tell me of my next appointment.
+11. Saying *ba mươi* for *rưỡi*, or leaving out a break's length, only ever replaces a beep. A press that would play a sentence without them plays that same sentence.
+12. An appointment that ended before today is never canceled or moved. One that ended at midnight exactly counts as yesterday's.
 
 ## Other rules
 - Decided: the cooperative's number words are the standard ones: *mười lăm*, *hai mươi mốt*, *hai mươi tư*, *hai mươi lăm*, *một trăm linh năm*.
@@ -22,6 +23,8 @@
 - Decided: the desk enters the schedule and each speaker's clips, so whoever changes a speaker's clips has to tell the desk.
 - Decided: presses stay unsigned, on the cooperative's own network. Anyone who can reach the UDP port can hear any therapist's times and rooms.
 - Decided: "next" looks to the end of tomorrow.
+- Decided: the server's clock is trusted, since the server can't tell a wrong one from a quiet week.
+- Decided: a desk has to stay connected for its replies.
 - Two therapists may be booked into one room at once, since a room may have several beds.
 - A canceled appointment stays in the desk's list until another is booked for the same therapist and minute.
 - Booking a therapist forgets their appointments that started more than 90 days ago.

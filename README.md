@@ -66,6 +66,8 @@ A command is one line, and the reply is `OK` or `ERR` and a word. Dates and time
 | `SPEAKER who space clips` | Sets how many clips their speaker can queue (1–255), and which it has, as in `0-19,21-41`. `OK partial` warns that it may be unable to say some answers. |
 | `HEAR who button` | Shows the words that a press would play now, or `ERR cannot_say` or `ERR no_speaker`. |
 
+CANCEL and MOVE get `ERR past`, and change nothing, if the appointment that they name ended at or before the midnight that began today. One that ended later can still be canceled or moved, so the desk can mark today's no-shows. `ERR missing` and `ERR canceled` come before that, and an overlap at a move's new time comes after it.
+
 src/refusal.stet explains the usual errors. The connection closes after `ERR unknown`, after a failed sign-in (`denied` or `later`), after `ERR down`, after a line of over 4,096 bytes, and after ten idle minutes. The schedule holds a million appointments.
 
 After `ERR down` or no reply, a change may have been saved, or may still be on its way to a slow disk, where LIST doesn't show it yet. So send it again until it gets another reply, and only then look with LIST. If the first try was saved, the repeat may get `ERR overlap` or `ERR canceled`.

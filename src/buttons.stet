@@ -1,7 +1,7 @@
 // What each button tells a therapist.
 must only panic explicitly
 
-import ./local_time { Minute, minutes_per_day }
+import ./local_time { Minute, minutes_per_day, start_of_day }
 import ./schedule { Appointment, Schedule, Therapist }
 import ./sentences { Answer }
 
@@ -18,8 +18,6 @@ pub table Button | number: u8 {
 pub fn Button.from_number(number: Int) -> Button? {
   Button.all.first_where(button => button.number == number)
 }
-
-pub spec fn start_of_day(now: Int) -> Int { now - now.floor_mod(24 * 60) }
 
 // Looks as far as the end of tomorrow.
 pub fn answer(schedule: Schedule, therapist: Therapist, button: Button, now: Minute) -> Answer {

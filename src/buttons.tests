@@ -43,7 +43,7 @@ test "the next button moves on only to an appointment that starts by the end of 
 
 test "a canceled appointment is passed over, even once it has begun" {
   var schedule = schedule_of([(600, 60, 3), (720, 30, 4)])
-  schedule.cancel(7, today + 600)
+  schedule.cancel(7, today + 600, today)
   now = each(590, 600, 610)
   expect answers(schedule, now) == [:next(720, 4), :go_to(720, 4), :rest(720 - now, 720, 4)]
 }

@@ -14,6 +14,8 @@ pub fn minute_of(moment: Moment) -> Minute {
   moment.ms().floor_div(60_000) + minutes_ahead_of_utc
 }
 
+pub spec fn start_of_day(now: Int) -> Int { now - now.floor_mod(24 * 60) }
+
 // The minute that a date and a time name, if they're written as 2027-03-01 and 14:30 are.
 pub spec fn minute_named(date: [u8], clock: [u8]) -> Int? {
   [h1, h2, ':', m1, m2] = clock else return none

@@ -329,6 +329,44 @@ test "a walk-in that's booked after its start is announced" {
   })
 }
 
+test "yesterday's appointment can't be canceled or moved, but today's no-show can" {
+  with_server(() => {
+    set_clock("08:00:00")
+    for date in ["2027-03-01", "2027-03-02"] {
+      expect from_desk("BOOK 8 {date} 09:00 60 3") == "OK"
+    }
+
+    set_clock("08:00:00", "2027-03-02")
+    expect from_desk("CANCEL 8 2027-03-01 09:00") == "ERR past"
+    for clock in ["09:30", "11:00"] {  // The first would overlap, and the second is free.
+      expect from_desk("MOVE 8 2027-03-01 09:00 8 2027-03-02 {clock} 60 3") == "ERR past"
+    }
+
+    for date in ["2027-03-01", "2027-03-02"] {
+      expect from_desk("LIST 8 {date}") == "OK 1\n09:00 60 3 booked"
+    }
+
+    expect from_desk("CANCEL 8 2027-03-01 10:00") == "ERR missing"
+    set_clock("23:59:00", "2027-03-02")
+    expect from_desk("CANCEL 8 2027-03-02 09:00") == "OK"
+    set_clock("08:00:00", "2027-03-03")
+    expect from_desk("CANCEL 8 2027-03-02 09:00") == "ERR canceled"
+    expect from_desk("MOVE 8 2027-03-02 09:00 8 2027-03-03 09:00 60 3") == "ERR canceled"
+  })
+}
+
+test "an appointment that ends at midnight is yesterday's, and one that ends after it is today's" {
+  with_server(() => {
+    expect from_desk("BOOK 9 2027-03-01 23:00 60 3") == "OK"
+    for who in 10..=11 { expect from_desk("BOOK {who} 2027-03-01 23:00 61 3") == "OK" }
+    set_clock("00:00:00", "2027-03-02")
+    expect from_desk("CANCEL 9 2027-03-01 23:00") == "ERR past"
+    set_clock("12:00:00", "2027-03-02")
+    expect from_desk("CANCEL 10 2027-03-01 23:00") == "OK"
+    expect from_desk("MOVE 11 2027-03-01 23:00 11 2027-03-02 13:00 60 3") == "OK"
+  })
+}
+
 test "a repeated press doesn't announce what's been canceled, even after a power failure" {
   with_server(() => {
     book_evening()
@@ -499,6 +537,7 @@ fn Model.book(edit self, visit: Visit) -> Text {
 fn Model.cancel(edit self, name: Str) -> Text {
   edit visit = @visits.first_where(it => it.name() == name) else return "ERR missing"
   if visit.is_canceled { return "ERR canceled" }
+  if visit.start + visit.length <= @now / 1440 * 1440 { return "ERR past" }
   visit.is_canceled = true
   "OK"
 }
@@ -596,5 +635,11 @@ test "the desk and the buttons agree with a plain list of visits" (steps: Steps)
       model.now += 7
       model.expect_same_as_server()
     }
+
+    // Nor do they often name a visit that's over, which by now is yesterday's or today's.
+    model.now = max(model.now, 1440)
+    model.expect_same_as_server()
+    for row in 0..=3 { model.take_step(:cancel(row), room: 1) }
+    model.expect_same_as_server()
   })
 }

@@ -1,6 +1,6 @@
 // Every therapist's appointments. One is known by its therapist and the minute that it starts.
 import server/store
-import ./local_time { Minute, minutes_per_day }
+import ./local_time { Minute, minutes_per_day, start_of_day }
 import ./refusal { Refusal }
 
 const max_bookings = 1_000_000
@@ -46,6 +46,16 @@ pub spec fn Appointment.overlaps(self, from: Int, to: Int) -> Bool {
 // Whether the therapist has an appointment that starts then, and it isn't canceled.
 pub spec fn Schedule.has_one_at(self, therapist: Therapist, start: Minute) -> Bool {
   @bookings.row((therapist, start)) is some(booking) and not booking.is_canceled
+}
+
+// Whether the therapist's appointment that starts then ended by the midnight that began today.
+pub spec fn Schedule.ended_before_today(
+  self,
+  therapist: Therapist,
+  start: Minute,
+  now: Int,
+) -> Bool {
+  @bookings.row((therapist, start)) is some(booking) and start + booking.length <= start_of_day(now)
 }
 
 pub spec fn Schedule.is_full(self) -> Bool { @bookings.size() >= @bookings.max_rows }
@@ -174,18 +184,29 @@ fn Schedule.forget_before(edit self, therapist: Therapist, cutoff: Int) {
   }
 }
 
-pub fn Schedule.cancel(edit self, therapist: Therapist, start: Minute) {
-  claim succeeds == (old self).has_one_at(therapist, start)
+// One that ended today can still be canceled, so that the desk can mark a no-show.
+pub fn Schedule.cancel(edit self, therapist: Therapist, start: Minute, now: Minute) {
+  claim if not (old self).has_one_at(therapist, start) {
+    fails Refusal(:missing | :canceled)
+  } else if (old self).ended_before_today(therapist, start, now) {
+    fails Refusal(:past)
+  } else {
+    succeeds
+  }
+
   claim if (old self).has_no_overlaps() { @has_no_overlaps() }
 
   // Just that appointment is canceled.
   claim every who: Therapist {
     every it: Appointment {
-      @stands(who, it) == ((old self).stands(who, it) and (who, it.start) != (therapist, start))
+      is_canceled = succeeds and (who, it.start) == (therapist, start)
+      @stands(who, it) == ((old self).stands(who, it) and not is_canceled)
     }
   }
 
   booking = @bookings.get((therapist, start)) else fail Refusal.missing
   if booking.is_canceled { fail Refusal.canceled }
+  midnight = now - now.floor_mod(minutes_per_day)
+  if booking.at(start).end() <= midnight { fail Refusal.past }
   @bookings.put((therapist, start), Booking { ..booking, is_canceled: true })
 }

@@ -26,15 +26,28 @@ test "an appointment can be booked until it's over" {
 test "a canceled appointment is still listed, but frees its time" {
   var schedule = Schedule()
   schedule.book(7, hour_at(600), 0)
-  expect schedule.cancel(7, 601) fails :missing
-  expect schedule.cancel(8, 600) fails :missing
-  schedule.cancel(7, 600)
-  expect schedule.cancel(7, 600) fails :canceled
+  expect schedule.cancel(7, 601, 0) fails :missing
+  expect schedule.cancel(8, 600, 0) fails :missing
+  schedule.cancel(7, 600, 0)
+  expect schedule.cancel(7, 600, 0) fails :canceled
   expect schedule.list_day(7, 0) == [Listed { appointment: hour_at(600), is_canceled: true }]
 
   again = hour_at(each(570, 600))
   schedule.book(7, again, 0)
   expect schedule.during(7, 0, 1440) == [again]
+}
+
+test "an appointment can be canceled until the end of the day that it ends on" {
+  // Each appointment's start and length, and the first minute that's too late.
+  (start, length, too_late) =
+    each((600, 60, 1440), (1380, 60, 1440), (1380, 61, 2880), (1440, 1440, 2880), (-120, 60, 0))
+  appointment = Appointment { start, length, room: 3 }
+  var schedule = Schedule()
+  schedule.book(7, appointment, start)
+  expect schedule.cancel(7, start, too_late + each(0, 1439, 400 * 1440)) fails :past
+  expect schedule.during(7, start, start + 1) == [appointment]
+  schedule.cancel(7, start, too_late - 1)
+  expect schedule.cancel(7, start, too_late) fails :canceled
 }
 
 test "a day's list runs from midnight to midnight" {
@@ -62,6 +75,6 @@ test "a full schedule takes no new appointment, but one can still change its roo
   var schedule = Schedule { bookings: store.Table(max_rows: 1) }
   schedule.book(7, hour_at(600), 0)
   expect schedule.book(7, hour_at(660), 0) fails :full
-  schedule.cancel(7, 600)
+  schedule.cancel(7, 600, 0)
   schedule.book(7, Appointment { ..hour_at(600), room: 4 }, 0)
 }

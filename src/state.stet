@@ -1,11 +1,11 @@
 // What the server keeps on disk.
 import server/saved_state
 import server/store
-import ./buttons { Button, start_of_day }
+import ./buttons { Button }
 import ./changes { Change }
 import ./clips { Clip }
 import ./hearing { hear, Heard }
-import ./local_time { Minute }
+import ./local_time { Minute, start_of_day }
 import ./refusal { Refusal }
 import ./schedule { Appointment, Schedule, Therapist }
 import ./sentences { meaning }
@@ -48,6 +48,19 @@ pub fn State.apply(edit self, change: Change, now: Minute) {
     (old @schedule).has_one_at(who, start)
   }
 
+  // Naming an appointment that ended before today gets `past`, whatever a move's new time is.
+  claim every who: Therapist {
+    every it: Appointment {
+      has_ended = (old @schedule).stands(who, it) and it.start + it.length <= start_of_day(now)
+      if has_ended and change.cancels(who, it.start) { fails Refusal(:past) }
+    }
+  }
+
+  // Naming none that stands gets `missing` or `canceled`, and never `past`.
+  claim if change is :cancel(who, start) | :move(who, start, _, _) {
+    if not (old @schedule).has_one_at(who, start) { fails Refusal(:missing | :canceled) }
+  }
+
   claim every who: Therapist {
     if change is :set_speaker(owner, speaker) and owner == who {
       identical(@speakers.row(who), some(speaker))
@@ -62,7 +75,11 @@ pub fn State.apply(edit self, change: Change, now: Minute) {
       (:missing | :canceled, :cancel(who, start) | :move(who, start, _, _)) => {
         not (old @schedule).has_one_at(who, start)
       }
-      (:past, :book(_, it) | :move(_, _, _, it)) => it.start + it.length <= now
+      (:past, :book(_, it)) => it.start + it.length <= now
+      (:past, :cancel(who, start)) => (old @schedule).ended_before_today(who, start, now)
+      (:past, :move(who, start, _, it)) => {
+        (old @schedule).ended_before_today(who, start, now) or it.start + it.length <= now
+      }
       (:overlap, :book(who, it) | :move(_, _, who, it)) => any other: Appointment {
         (old @schedule).stands(who, other)
           and not change.cancels(who, other.start)
@@ -75,9 +92,9 @@ pub fn State.apply(edit self, change: Change, now: Minute) {
 
   match change {
     :book(therapist, appointment) => @schedule.book(therapist, appointment, now)
-    :cancel(therapist, start) => @schedule.cancel(therapist, start)
+    :cancel(therapist, start) => @schedule.cancel(therapist, start, now)
     :move(from, start, to, appointment) => {
-      @schedule.cancel(from, start)
+      @schedule.cancel(from, start, now)
       @schedule.book(to, appointment, now)
     }
     :set_speaker(therapist, speaker) => @speakers.put(therapist, speaker)

@@ -8,6 +8,8 @@ A speaker gets the fullest of three phrasings that it has the clips and the spac
     lịch hẹn tiếp theo lúc hai giờ rưỡi chiều phòng hai mươi lăm
     hẹn hai giờ rưỡi chiều phòng hai lăm
 
+A speaker without *rưỡi* says thirty minutes as it says any others: *hai giờ ba mươi chiều*, *một tiếng ba mươi phút*.
+
 ## Running it
 Build it with `stet build`, and then, in bash:
 
@@ -63,7 +65,7 @@ A command is one line, and the reply is `OK` or `ERR` and a word. Dates and time
 | `CANCEL who date time` | Cancels the appointment that starts then. |
 | `MOVE who date time who date time minutes room` | Cancels the first and books the second, or does neither. |
 | `LIST who date` | Replies `OK n`, and then n lines such as `14:30 60 25 booked`. |
-| `SPEAKER who space clips` | Sets how many clips their speaker can queue (1–255), and which it has, as in `0-19,21-41`. `OK partial` warns that it may be unable to say some answers. |
+| `SPEAKER who space clips` | Sets how many clips their speaker can queue (1–255), and which it has, as in `0-19,21-41`. `OK partial` warns that it may be unable to say some answers: it has space for fewer than 21, or lacks a clip that the briefest phrasing needs. *Rưỡi* isn't one. |
 | `HEAR who button` | Shows the words that a press would play now, or `ERR cannot_say` or `ERR no_speaker`. |
 
 CANCEL and MOVE get `ERR past`, and change nothing, if the appointment that they name ended at or before the midnight that began today. One that ended later can still be canceled or moved, so the desk can mark today's no-shows. `ERR missing` and `ERR canceled` come before that, and an overlap at a move's new time comes after it.
@@ -83,7 +85,7 @@ These hold for every schedule and minute, given that the library's store and its
 
 **What a speaker is sent.**
 - A reply has only clips that the desk registered for that speaker, and no more than its space. It has the fullest phrasing that fits.
-- A speaker with space for 21 clips, and the 35 clips of the briefest style, has a phrasing for every answer.
+- A speaker with space for 21 clips, and the 34 clips that the briefest style needs, has a phrasing for every answer.
 - A datagram is taken as a press exactly when it's laid out as above. A press that's answered gets one reply, addressed to its sender, from the saved schedule and the clock as they are then.
 - The reply repeats the press's button, owner and tag. Its status is 2 exactly when the owner has no speaker, and 1 exactly when no phrasing fits.
 

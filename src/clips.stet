@@ -45,13 +45,14 @@ pub table Clip     | number: u8 | words: Str {
   no_appointment   | 41         | "hôm nay và ngày mai không còn lịch hẹn nào nữa"
 }
 
-// Whether the briefest style uses this clip.
+// Whether the briefest style needs this clip. It can say "ba mươi" in place of "rưỡi".
 pub fn Clip.is_essential(self) -> Bool {
-  self is not :today | :in_place | :next_appointment | :yours_is | :you | :please | :resting
+  self is not :half | :today | :in_place | :next_appointment | :yours_is | :you | :please | :resting
 }
 
-pub spec fn only_essential(clips: [Clip]) -> Bool {
-  every clip in clips { clip.is_essential() }
+// With `has_half`, there may be "rưỡi" as well.
+pub spec fn only_essential(clips: [Clip], has_half: Bool) -> Bool {
+  every clip in clips { clip.is_essential() or (has_half and clip is :half) }
 }
 
 pub fn transcript(clips: [Clip]) -> Text { clips.map(clip => Text(clip.words)).join(" ") }

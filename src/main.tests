@@ -367,6 +367,34 @@ test "an appointment that ends at midnight is yesterday's, and one that ends aft
   })
 }
 
+// It's 10:00, and therapist 7's only appointment is at 14:30 tomorrow.
+fn book_tomorrow() {
+  set_clock("10:00:00")
+  expect from_desk("BOOK 7 2027-03-02 14:30 60 25") == "OK"
+}
+
+// Checks both what therapist 7's button plays and what HEAR shows.
+fn expect_words(button: u8, words: Str) {
+  expect hear(7, button) == words
+  expect from_desk("HEAR 7 {button}") == "OK {words}"
+}
+
+test "a speaker without rưỡi says ba mươi, and isn't partial for that alone" {
+  with_server(() => {
+    book_tomorrow()
+    expect from_desk("SPEAKER 7 12 0-19,21-41") == "OK partial"
+    expect_words(1, "lịch hẹn tiếp theo lúc hai giờ ba mươi chiều mai phòng hai mươi lăm")
+    expect_words(2, "đến phòng hai mươi lăm lúc hai giờ ba mươi chiều mai")
+
+    expect from_desk("SPEAKER 7 20 0-19,21-41") == "OK partial"
+    expect from_desk("SPEAKER 7 21 0-19,21-41") == "OK"
+    expect_words(
+      3,
+      "còn hai tám tiếng ba mươi phút nữa hẹn hai giờ ba mươi chiều mai phòng hai lăm",
+    )
+  })
+}
+
 test "a repeated press doesn't announce what's been canceled, even after a power failure" {
   with_server(() => {
     book_evening()
@@ -613,7 +641,7 @@ fn Model.expect_same_as_server(self) {
     }
 
     for button in u8(1)..=3 {
-      words = transcript(sentences.say(@answer(who, button), :full))
+      words = transcript(sentences.say(@answer(who, button), :full, has_half: true))
       expect hear(u8(who), button) == words
       expect from_desk("HEAR {who} {button}") == "OK {words}"
     }

@@ -34,7 +34,7 @@ table last_word(tens: Digit, ones: Digit) -> Clip {
 pub fn say(n: Sayable, form: Form) -> List<Clip> {
   claim number_in(result) == n
   claim every word in result { is_number_word(word) }
-  claim only_essential(result)
+  claim only_essential(result, has_half: false)
   claim if form is :clipped {
     result.size <= if n < 100 { 2 } else { 4 }
   }

@@ -26,20 +26,22 @@ pub spec fn meaning(answer: Answer) -> Heard {
   }
 }
 
-pub fn say(answer: Answer, style: Style) -> List<Clip> {
+// Without `has_half`, thirty minutes are said as any other minutes are, and never as "rưỡi".
+pub fn say(answer: Answer, style: Style, has_half: Bool) -> List<Clip> {
   claim hear(result) == meaning(answer)
-  claim if style is :briefest { result.size <= 21 and only_essential(result) }
+  claim if style is :briefest { result.size <= 21 and only_essential(result, has_half) }
 
   match answer {
-    :next(start, room) => say_next(start, room, style)
-    :go_to(start, room) => say_go_to(start, room, style)
-    :rest(wait, start, room) => say_rest(wait, style) + say_next(start, room, style)
-    :busy(end, room) => say_busy(end, room, style)
+    :next(start, room) => say_next(start, room, style, has_half)
+    :go_to(start, room) => say_go_to(start, room, style, has_half)
+    :rest(wait, start, room) =>
+      say_rest(wait, style, has_half) + say_next(start, room, style, has_half)
+    :busy(end, room) => say_busy(end, room, style, has_half)
     :free => [:no_appointment]
   }
 }
 
-fn say_next(start: Time, room: Room, style: Style) -> List<Clip> {
+fn say_next(start: Time, room: Room, style: Style, has_half: Bool) -> List<Clip> {
   claim every ear: Ear {
     heard = understand(ear)
     if heard.start is none and heard.room is none {
@@ -47,7 +49,7 @@ fn say_next(start: Time, room: Room, style: Style) -> List<Clip> {
     }
   }
 
-  claim if style is :briefest { result.size <= 13 and only_essential(result) }
+  claim if style is :briefest { result.size <= 13 and only_essential(result, has_half) }
 
   var clips: List<Clip> = match style {
     :full => [:next_appointment, :yours_is, :at_time]
@@ -59,7 +61,7 @@ fn say_next(start: Time, room: Room, style: Style) -> List<Clip> {
     listen(ear, clips) == Ear { heard: understand(ear), lead: clips.last() }
   }
 
-  clips += times.say_time(start, style)
+  clips += times.say_time(start, style, has_half)
   prove every ear: Ear {
     heard = understand(ear)
     if heard.start is none { understand(listen(ear, clips)) == Heard { ..heard, start } }
@@ -74,9 +76,9 @@ fn say_next(start: Time, room: Room, style: Style) -> List<Clip> {
   clips + say_room(room, style)
 }
 
-fn say_go_to(start: Time, room: Room, style: Style) -> List<Clip> {
+fn say_go_to(start: Time, room: Room, style: Style, has_half: Bool) -> List<Clip> {
   claim hear(result) == Heard { start, room }
-  claim if style is :briefest { result.size <= 13 and only_essential(result) }
+  claim if style is :briefest { result.size <= 13 and only_essential(result, has_half) }
 
   var clips: List<Clip> = match style {
     :full => [:please, :you, :to]
@@ -88,12 +90,12 @@ fn say_go_to(start: Time, room: Room, style: Style) -> List<Clip> {
   clips += say_room(room, style)
   clips.push(:at_time)  // Without a word between them, the room and the hour would run together.
   prove listen(Ear {}, clips) == Ear { heard: Heard { room }, lead: :at_time }
-  clips + times.say_time(start, style)
+  clips + times.say_time(start, style, has_half)
 }
 
-fn say_rest(wait: Wait, style: Style) -> List<Clip> {
+fn say_rest(wait: Wait, style: Style, has_half: Bool) -> List<Clip> {
   claim hear(result) == Heard { wait }
-  claim if style is :briefest { result.size <= 8 and only_essential(result) }
+  claim if style is :briefest { result.size <= 8 and only_essential(result, has_half) }
 
   var clips: List<Clip> = match style {
     :full => [:you, :remaining, :resting]
@@ -102,14 +104,14 @@ fn say_rest(wait: Wait, style: Style) -> List<Clip> {
   }
 
   prove listen(Ear {}, clips) == Ear { lead: clips.last() }
-  clips += times.say_wait(wait, style)
+  clips += times.say_wait(wait, style, has_half)
   clips.push(:more)
   clips
 }
 
-fn say_busy(end: Time, room: Room, style: Style) -> List<Clip> {
+fn say_busy(end: Time, room: Room, style: Style, has_half: Bool) -> List<Clip> {
   claim hear(result) == Heard { end, room, is_busy: true }
-  claim if style is :briefest { result.size <= 14 and only_essential(result) }
+  claim if style is :briefest { result.size <= 14 and only_essential(result, has_half) }
 
   var clips: List<Clip> = match style {
     :full => [:you, :busy, :in_place]
@@ -121,7 +123,7 @@ fn say_busy(end: Time, room: Room, style: Style) -> List<Clip> {
   clips += say_room(room, style)
   clips.push(:to)
   prove listen(Ear {}, clips) == Ear { heard: Heard { room, is_busy: true }, lead: :to }
-  clips + times.say_time(end, style)
+  clips + times.say_time(end, style, has_half)
 }
 
 fn say_room(room: Room, style: Style) -> List<Clip> {

@@ -3,7 +3,7 @@ import ./clips { transcript }
 const quarter_to_three = 14 * 60 + 45
 
 fn in_each_style(answer: Answer) -> List<Text> {
-  Style.all.map(style => transcript(say(answer, style)))
+  Style.all.map(style => transcript(say(answer, style, has_half: true)))
 }
 
 expect in_each_style(:next(quarter_to_three, 21)) == [
@@ -30,8 +30,11 @@ expect in_each_style(:busy(11 * 60 + 15, 4)) == [
   "đang có hẹn phòng bốn đến mười một giờ mười lăm trưa",
 ]
 
-expect transcript(say(:free, each(Style.all))) == "hôm nay và ngày mai không còn lịch hẹn nào nữa"
+expect transcript(say(:free, each(Style.all), each(true, false)))
+  == "hôm nay và ngày mai không còn lịch hẹn nào nữa"
 
-test "a briefer style never takes more clips" (answer: Answer) {
-  expect say(answer, :briefest).size <= say(answer, :short).size <= say(answer, :full).size
+test "a briefer style never takes more clips" (answer: Answer, has_half: Bool) {
+  expect say(answer, :briefest, has_half).size
+    <= say(answer, :short, has_half).size
+    <= say(answer, :full, has_half).size
 }

@@ -15,8 +15,10 @@ const ample_space = 21
 // `installed` has the clips' numbers.
 pub data Speaker { space: Space, installed: Set<u8> }
 
+fn Speaker.has(self, clip: Clip) -> Bool { @installed.has(clip.number) }
+
 fn Speaker.can_play(self, sentence: [Clip]) -> Bool {
-  sentence.size <= @space and sentence.all(clip => @installed.has(clip.number))
+  sentence.size <= @space and sentence.all(clip => @has(clip))
 }
 
 // Whether this speaker has the space and the clips for the sentence.
@@ -36,19 +38,20 @@ pub fn Speaker.phrase(self, answer: Answer) -> List<Clip>? {
   claim if @is_complete() { result is not none }
 
   // A briefer phrasing is used only if no fuller one suits, and none only if none does.
+  spec has_half = @installed.has(Clip.half.number)
   claim result
-    == if @suits(sentences.say(answer, :full)) {
-      sentences.say(answer, :full)
-    } else if @suits(sentences.say(answer, :short)) {
-      sentences.say(answer, :short)
-    } else if @suits(sentences.say(answer, :briefest)) {
-      sentences.say(answer, :briefest)
+    == if @suits(sentences.say(answer, :full, has_half)) {
+      sentences.say(answer, :full, has_half)
+    } else if @suits(sentences.say(answer, :short, has_half)) {
+      sentences.say(answer, :short, has_half)
+    } else if @suits(sentences.say(answer, :briefest, has_half)) {
+      sentences.say(answer, :briefest, has_half)
     } else {
       none
     }
 
   for style in Style.all {
-    sentence = sentences.say(answer, style)
+    sentence = sentences.say(answer, style, @has(:half))
     if @can_play(sentence) { return sentence }
   }
 
@@ -57,6 +60,5 @@ pub fn Speaker.phrase(self, answer: Answer) -> List<Clip>? {
 
 // Returns true if this speaker is sure to have a phrasing for every answer.
 pub fn Speaker.is_complete(self) -> Bool {
-  @space >= ample_space
-    and Clip.all.all(clip => not clip.is_essential() or @installed.has(clip.number))
+  @space >= ample_space and Clip.all.all(clip => not clip.is_essential() or @has(clip))
 }

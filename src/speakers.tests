@@ -24,10 +24,21 @@ expect speaker(99, without: [:today]).words(visit) == short
 expect speaker(99, without: [:at_time]).words(visit) == briefest
 expect speaker(99, without: [:final_five]).words(visit) is none
 
+test "a speaker without rưỡi gets the fullest phrasing that fits with ba mươi" {
+  expect speaker(each(14, 11), without: [:half]).words(visit)
+    == "lịch hẹn tiếp theo lúc hai giờ ba mươi chiều phòng hai mươi lăm"
+  expect speaker(each(10, 9), without: [:half]).words(visit)
+    == "hẹn hai giờ ba mươi chiều phòng hai lăm"
+  expect speaker(8, without: [:half]).words(visit) is none
+  expect speaker(9, without: [:half]).words(:busy(15 * 60 + 30, 3))
+    == "đang có hẹn phòng ba đến ba giờ ba mươi chiều"
+}
+
 test "a complete speaker has just enough for the longest answer" {
   longest: Answer = :rest(47 * 60 + 59, 47 * 60 + 59, 999)
   least = speaker(21, without: Clip.all.filter(clip => not clip.is_essential()))
   expect least.is_complete() and least.phrase(longest)?.size == 21
+  expect not least.has(:half) and least.phrase(:rest(46 * 60 + 30, 47 * 60 + 30, 999))?.size == 21
   expect not speaker(20).is_complete() and speaker(20).phrase(longest) is none
   expect not speaker(99, without: [:final_five]).is_complete()
 }

@@ -172,7 +172,9 @@ pub fn State.reply(self, therapist: Therapist, button: Button, now: Minute) -> R
 
   claim if result is :cannot_say and @speakers.row(therapist) is some(owned) {
     due = buttons.answer(@schedule, therapist, button, now)
-    every style: Style { not owned.suits(sentences.say(due, style)) }
+    every style: Style {
+      not owned.suits(sentences.say(due, style, owned.installed.has(Clip.half.number)))
+    }
   }
 
   speaker = @speakers.get(therapist) else return :no_speaker

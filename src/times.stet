@@ -27,25 +27,25 @@ table part_of_day(hour: Hour) -> Clip {
 }
 
 // Every style says the part of the day, and "mai" for tomorrow, or the time would be ambiguous.
-pub fn say_time(time: Time, style: Style) -> List<Clip> {
+pub fn say_time(time: Time, style: Style, has_half: Bool) -> List<Clip> {
   claim time_in(result) == time and only_details(result)
-  claim if style is :briefest { result.size <= 7 and only_essential(result) }
+  claim if style is :briefest { result.size <= 7 and only_essential(result, has_half) }
 
   hour = time % minutes_per_day / 60
   on_dial = if hour > 12 { hour - 12 } else { hour }
   var clips = numbers.say(on_dial, style.numbers)
   clips.push(:oclock)
-  clips += say_minutes_past(hour, time % 60, style)
+  clips += say_minutes_past(hour, time % 60, style, has_half)
   clips.push(part_of_day(hour))
   if time >= minutes_per_day { clips.push(:tomorrow) } else if style is :full { clips.push(:today) }
   clips
 }
 
-fn say_minutes_past(hour: Hour, minutes: Minutes, style: Style) -> List<Clip> {
+fn say_minutes_past(hour: Hour, minutes: Minutes, style: Style, has_half: Bool) -> List<Clip> {
   claim minutes_past_in(result) == minutes and only_details(result)
 
   if minutes == 0 { return [] }
-  if minutes == 30 and hour != 0 and style is not :full { return [:half] }
+  if minutes == 30 and hour != 0 and style is not :full and has_half { return [:half] }
   var clips = numbers.say(minutes, style.numbers)
 
   // A single digit is easy to miss without "phút".
@@ -53,9 +53,9 @@ fn say_minutes_past(hour: Hour, minutes: Minutes, style: Style) -> List<Clip> {
   clips
 }
 
-pub fn say_wait(wait: Wait, style: Style) -> List<Clip> {
+pub fn say_wait(wait: Wait, style: Style, has_half: Bool) -> List<Clip> {
   claim wait_in(result + [:more]) == wait and only_details(result)
-  claim if style is :briefest { result.size <= 6 and only_essential(result) }
+  claim if style is :briefest { result.size <= 6 and only_essential(result, has_half) }
 
   hours = wait / 60
   minutes = wait % 60
@@ -65,7 +65,7 @@ pub fn say_wait(wait: Wait, style: Style) -> List<Clip> {
     clips.push(:hours)
   }
 
-  if hours > 0 and minutes == 30 and style is not :full {
+  if hours > 0 and minutes == 30 and style is not :full and has_half {
     clips.push(:half)
   } else if minutes > 0 {
     clips += numbers.say(minutes, style.numbers)

@@ -1,10 +1,12 @@
 import ./clips { transcript }
 
-fn time_words(hour: Int, minute: Int, style: Style = :short) -> Text {
-  transcript(say_time(hour * 60 + minute, style))
+fn time_words(hour: Int, minute: Int, style: Style = :short, has_half: Bool = true) -> Text {
+  transcript(say_time(hour * 60 + minute, style, has_half))
 }
 
-fn wait_words(wait: Wait, style: Style) -> Text { transcript(say_wait(wait, style)) }
+fn wait_words(wait: Wait, style: Style, has_half: Bool = true) -> Text {
+  transcript(say_wait(wait, style, has_half))
+}
 
 expect time_words(14, 45, :full) == "hai giờ bốn mươi lăm phút chiều nay"
 expect time_words(14, 45, :short) == "hai giờ bốn mươi lăm chiều"
@@ -32,3 +34,8 @@ expect wait_words(60, :full) == "một tiếng"
 expect wait_words(90, :full) == "một tiếng ba mươi phút"
 expect wait_words(90, :short) == "một tiếng rưỡi"
 expect wait_words(21 * 60 + 24, :briefest) == "hai mốt tiếng hai tư phút"
+
+// Without "rưỡi", thirty minutes are said as any others are.
+expect time_words(14, 30, :full, has_half: false) == "hai giờ ba mươi phút chiều nay"
+expect time_words(14, 30, each(:short, :briefest), has_half: false) == "hai giờ ba mươi chiều"
+expect wait_words(90, each(Style.all), has_half: false) == "một tiếng ba mươi phút"

@@ -45,7 +45,9 @@ A press is six bytes, and any other datagram is ignored. Numbers are big-endian.
 
 src/clips.stet lists the 42 clips to record. A speaker should play only the reply to its latest tag, and press again with a new tag if none comes in a second, so that it never plays a stale one. After status 1 or 2, or several tries, it should beep, which means "ask the desk".
 
-An appointment is under way from its start until it ends or is canceled. During one, buttons 2 and 3 give its room and when it ends. Button 1 goes by the minutes on the clock since its start:
+During a break, button 3 gives its length and the next appointment. If no phrasing with the length suits the speaker, it says just what button 1 would, and gets status 1 only if button 1 would too.
+
+An appointment is under way from its start until it ends or is canceled. During one, buttons 2 and 3 give its room and when it ends, or get status 1 if the speaker can't say that. Button 1 goes by the minutes on the clock since its start:
 
 | Minutes | Button 1 |
 |-|-|

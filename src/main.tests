@@ -8,6 +8,7 @@ import server/scenarios {
 }
 import ./clips { Clip, transcript }
 import ./sentences { Answer }
+import ./style { Style }
 
 with scenarios
 
@@ -379,11 +380,58 @@ fn expect_words(button: u8, words: Str) {
   expect from_desk("HEAR 7 {button}") == "OK {words}"
 }
 
+fn expect_beep(button: u8) {
+  expect exchange(['P', button, 0, 7, 0, 9]) == ['R', button, 0, 7, 0, 9, 1]
+  expect from_desk("HEAR 7 {button}") == "ERR cannot_say"
+}
+
+test "the break button says what button 1 says if the break's length doesn't fit" {
+  with_server(() => {
+    book_tomorrow()
+    expect from_desk("SPEAKER 7 15 0-41") == "OK partial"
+    expect_words(3, "còn hai tám tiếng rưỡi nữa hẹn hai giờ rưỡi chiều mai phòng hai lăm")
+    expect from_desk("SPEAKER 7 12 0-41") == "OK partial"
+    expect_words(3, "lịch hẹn tiếp theo lúc hai giờ rưỡi chiều mai phòng hai mươi lăm")
+    expect from_desk("SPEAKER 7 9 0-41") == "OK partial"
+    expect_words(3, "hẹn hai giờ rưỡi chiều mai phòng hai lăm")
+    expect from_desk("SPEAKER 7 8 0-41") == "OK partial"
+    for button in u8(1)..=3 { expect_beep(button) }
+  })
+}
+
+test "the break button says what button 1 says if the break's length needs a missing clip" {
+  with_server(() => {
+    book_tomorrow()
+    expect from_desk("SPEAKER 7 30 0-17,19-41") == "OK partial"  // It has no "tiếng".
+    expect_words(
+      3,
+      "lịch hẹn tiếp theo của bạn là lúc hai giờ ba mươi phút chiều mai ở phòng hai mươi lăm",
+    )
+  })
+}
+
+test "during an appointment, the break button beeps rather than sound like a break" {
+  with_server(() => {
+    book_half_past_two()
+    expect from_desk("BOOK 7 2027-03-01 16:00 45 15") == "OK"
+    expect from_desk("SPEAKER 7 30 0-39,41") == "OK partial"  // It has no "đang có hẹn".
+    for clock in ["14:30:00", "14:31:00", "14:44:00", "14:45:00", "15:29:00"] {
+      set_clock(clock)
+      expect_beep(3)
+    }
+
+    expect_words(1, at_four)
+  })
+}
+
 test "a speaker without rưỡi says ba mươi, and isn't partial for that alone" {
   with_server(() => {
     book_tomorrow()
     expect from_desk("SPEAKER 7 12 0-19,21-41") == "OK partial"
-    expect_words(1, "lịch hẹn tiếp theo lúc hai giờ ba mươi chiều mai phòng hai mươi lăm")
+    for button in [u8(1), 3] {
+      expect_words(button, "lịch hẹn tiếp theo lúc hai giờ ba mươi chiều mai phòng hai mươi lăm")
+    }
+
     expect_words(2, "đến phòng hai mươi lăm lúc hai giờ ba mươi chiều mai")
 
     expect from_desk("SPEAKER 7 20 0-19,21-41") == "OK partial"
@@ -669,5 +717,34 @@ test "the desk and the buttons agree with a plain list of visits" (steps: Steps)
     model.expect_same_as_server()
     for row in 0..=3 { model.take_step(:cancel(row), room: 1) }
     model.expect_same_as_server()
+  })
+}
+
+type SmallSpace = Int where 6 <= it <= 22
+type Quarters = Int where 1 <= it <= 150
+
+test "on a break, any speaker plays the first phrasing that it can" (
+  space: SmallSpace,
+  has_half: Bool,
+  quarters: Quarters,
+) {
+  with_server(() => {
+    visit = Visit { who: 7, start: 600 + 15 * quarters, length: 60, room: 25 }
+    set_clock("10:00:00")
+    expect from_desk("BOOK {visit.details()}") == "OK"
+    expect from_desk("SPEAKER 7 {space} {if has_half { "0-41" } else { "0-19,21-41" }}")
+      == if space < 21 { "OK partial" } else { "OK" }
+
+    model = Model { now: 600, visits: [visit] }
+    for button in u8(1)..=3 {
+      var answers: List<Answer> = [model.answer(7, button)]
+      if button == 3 { answers.push(model.answer(7, 1)) }
+      phrasings = answers.flat_map(it => Style.all.map(style => sentences.say(it, style, has_half)))
+      if phrasings.first_where(it => it.size <= space) is some(sentence) {
+        expect_words(button, transcript(sentence))
+      } else {
+        expect_beep(button)
+      }
+    }
   })
 }

@@ -16,6 +16,12 @@ pub type Answer =
   | busy(end: Time, room: Room)
   | free
 
+// For a break, this is the next appointment alone. No other answer has anything to leave out.
+pub fn Answer.without_wait(self) -> Answer? {
+  :rest(_, start, room) = self else return none
+  :next(start, room)
+}
+
 // What a listener has to learn from any phrasing of the answer.
 pub spec fn meaning(answer: Answer) -> Heard {
   match answer {

@@ -125,8 +125,10 @@ pub fn State.reply(self, therapist: Therapist, button: Button, now: Minute) -> R
       and every clip in sentence { owned.installed.has(clip.number) }
   }
 
+  // All that can be left out is the length of a break.
   claim if result is :say(sentence) {
-    hear(sentence) == meaning(buttons.answer(@schedule, therapist, button, now))
+    due = meaning(buttons.answer(@schedule, therapist, button, now))
+    hear(sentence) == due or hear(sentence) == Heard { ..due, wait: none }
   }
 
   // Unless I'm told that I'm free, I hear the time and the room of an appointment that's mine and
@@ -166,8 +168,18 @@ pub fn State.reply(self, therapist: Therapist, button: Button, now: Minute) -> R
 
   claim if @speakers.row(therapist) is some(owned) and owned.is_complete() { result is :say(_) }
   claim (result is :no_speaker) == (@speakers.row(therapist) is none)
-  claim if result is :say(sentence) and @speakers.row(therapist) is some(owned) {
-    owned.phrase(buttons.answer(@schedule, therapist, button, now)) == sentence
+
+  // It's the speaker's phrasing of the answer. Only if a break has none is it button 1's.
+  claim if @speakers.row(therapist) is some(owned) {
+    due = buttons.answer(@schedule, therapist, button, now)
+    next = buttons.answer(@schedule, therapist, :next, now)
+    if owned.phrase(due) is some(sentence) {
+      result == :say(sentence)
+    } else if due is :rest(_, _, _) and owned.phrase(next) is some(sentence) {
+      result == :say(sentence)
+    } else {
+      result is :cannot_say
+    }
   }
 
   claim if result is :cannot_say and @speakers.row(therapist) is some(owned) {
@@ -179,5 +191,18 @@ pub fn State.reply(self, therapist: Therapist, button: Button, now: Minute) -> R
 
   speaker = @speakers.get(therapist) else return :no_speaker
   answer = buttons.answer(@schedule, therapist, button, now)
-  :say(speaker.phrase(answer) else return :cannot_say)
+  if speaker.phrase(answer) is some(sentence) { return :say(sentence) }
+  briefer = answer.without_wait() else return :cannot_say
+  :say(speaker.phrase(briefer) else return :cannot_say)
+}
+
+// During a break, my speaker never beeps at the break button when it could tell me of my next
+// appointment. Either I hear the break's length, or the reply is just what button 1's would be.
+pub proof fn break_button_says_no_less(state: State, therapist: Therapist, now: Minute) {
+  require every it: Appointment {
+    not (state.schedule.stands(therapist, it) and it.overlaps(now, now + 1))
+  }
+
+  claim (state.reply(therapist, :rest, now) is :say(sentence) and hear(sentence).wait is not none)
+    or state.reply(therapist, :rest, now) == state.reply(therapist, :next, now)
 }

@@ -203,6 +203,8 @@ pub proof fn break_button_says_no_less(state: State, therapist: Therapist, now: 
     not (state.schedule.stands(therapist, it) and it.overlaps(now, now + 1))
   }
 
-  claim (state.reply(therapist, :rest, now) is :say(sentence) and hear(sentence).wait is not none)
-    or state.reply(therapist, :rest, now) == state.reply(therapist, :next, now)
+  claim if state.reply(therapist, :rest, now) returns at_break
+      and state.reply(therapist, :next, now) returns at_next {
+    at_break == at_next or (at_break is :say(sentence) and hear(sentence).wait is not none)
+  }
 }

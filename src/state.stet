@@ -20,9 +20,18 @@ pub type State {
 pub State is store.Tables
 
 pub State is saved_state.Stored {
-  // This is proved of every change, including any that's added later. It never runs.
-  fn rules(before: State, after: State, edit _tx: saved_state.Tx) {
+  // These are proved of every change, including any that's added later. They never run.
+  fn rules(before: State, after: State, edit tx: saved_state.Tx) {
     proved require if before.schedule.has_no_overlaps() { after.schedule.has_no_overlaps() }
+
+    // An appointment that ended before today stays as it is, until it's old enough to be forgotten.
+    proved require every who: Therapist {
+      every it: Appointment {
+        now = local_time.minute_of(tx.now)
+        has_ended = before.schedule.stands(who, it) and it.start + it.length <= start_of_day(now)
+        if has_ended and it.start >= now - 90 * 24 * 60 { after.schedule.stands(who, it) }
+      }
+    }
   }
 }
 

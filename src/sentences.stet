@@ -47,6 +47,32 @@ pub fn say(answer: Answer, style: Style, has_half: Bool) -> List<Clip> {
   }
 }
 
+// Whether the answer has a time or a wait that the shorter styles can say with "rưỡi".
+pub spec fn Answer.is_at_half(self) -> Bool {
+  match self {
+    :next(time, _) | :go_to(time, _) | :busy(time, _) => times.is_half_past(time)
+    :rest(wait, time, _) => times.is_half_past(time) or times.is_hours_and_a_half(wait)
+    :free => false
+  }
+}
+
+// Having "rưỡi" changes just the sentences that then use it.
+pub proof fn differ_only_by_half(answer: Answer, style: Style) {
+  claim if say(answer, style, has_half: true) returns with_half
+      and say(answer, style, has_half: false) returns without {
+    if style is not :full and answer.is_at_half() {
+      with_half.has(:half)
+    } else {
+      with_half == without
+    }
+  }
+
+  if answer is :rest(wait, _, _) { times.wait_differs_only_by_half(wait, style) }
+  if answer is :next(time, _) | :go_to(time, _) | :rest(_, time, _) | :busy(time, _) {
+    times.time_differs_only_by_half(time, style)
+  }
+}
+
 fn say_next(start: Time, room: Room, style: Style, has_half: Bool) -> List<Clip> {
   claim every ear: Ear {
     heard = understand(ear)

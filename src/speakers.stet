@@ -58,6 +58,27 @@ pub fn Speaker.phrase(self, answer: Answer) -> List<Clip>? {
   none
 }
 
+// "Ba mươi" only ever replaces a beep. The fullest phrasing that suits, as it's said where there's
+// "rưỡi", is the one that's played on any speaker.
+pub proof fn half_is_replaced_only_at_need(speaker: Speaker, answer: Answer) {
+  claim if speaker.phrase(answer) returns played
+      and sentences.say(answer, :full, has_half: true) returns full
+      and sentences.say(answer, :short, has_half: true) returns short
+      and sentences.say(answer, :briefest, has_half: true) returns briefest {
+    if speaker.suits(full) {
+      played == full
+    } else if speaker.suits(short) {
+      played == short
+    } else if speaker.suits(briefest) {
+      played == briefest
+    }
+  }
+
+  sentences.differ_only_by_half(answer, :full)
+  sentences.differ_only_by_half(answer, :short)
+  sentences.differ_only_by_half(answer, :briefest)
+}
+
 // Returns true if this speaker is sure to have a phrasing for every answer.
 pub fn Speaker.is_complete(self) -> Bool {
   @space >= ample_space and Clip.all.all(clip => not clip.is_essential() or @has(clip))

@@ -74,3 +74,22 @@ pub fn say_wait(wait: Wait, style: Style, has_half: Bool) -> List<Clip> {
 
   clips
 }
+
+pub spec fn is_half_past(time: Int) -> Bool { time % 60 == 30 and time % (24 * 60) >= 60 }
+pub spec fn is_hours_and_a_half(wait: Int) -> Bool { wait % 60 == 30 and wait > 60 }
+
+pub proof fn time_differs_only_by_half(time: Time, style: Style) {
+  claim if style is not :full and is_half_past(time) {
+    say_time(time, style, has_half: true).has(:half)
+  } else {
+    say_time(time, style, has_half: true) == say_time(time, style, has_half: false)
+  }
+}
+
+pub proof fn wait_differs_only_by_half(wait: Wait, style: Style) {
+  claim if style is not :full and is_hours_and_a_half(wait) {
+    say_wait(wait, style, has_half: true).has(:half)
+  } else {
+    say_wait(wait, style, has_half: true) == say_wait(wait, style, has_half: false)
+  }
+}

@@ -31,6 +31,8 @@ Then press their first button:
 
 Nothing is encrypted and presses aren't signed, so keep both ports on the cooperative's own network. All times are Vietnam's, by the server's clock.
 
+That clock is trusted, since the server can't tell a wrong one from a quiet week. The machine has to keep or fetch the right time through a power failure, or therapists may hear wrongly that they have no more appointments.
+
 ## The speaker's protocol
 A press is six bytes, and any other datagram is ignored. Numbers are big-endian.
 
@@ -80,13 +82,15 @@ After `ERR down` or no reply, a change may have been saved, or may still be on i
 These hold for every schedule and minute, given that the library's store and its check of a token work as they say.
 
 **What a therapist hears.** src/hearing.stet says what a listener understands. It hears "một trăm hai" as 120, takes each part of the day only with its own hours, and tells a start ("lúc") from an end ("đến"). It passes over words that carry no fact, such as "mời bạn".
-- In every phrasing, a listener hears the exact time, day and room, whether that time is a start or an end, and for a break its minutes. Every number follows the rules for *linh*, *mốt*, *tư* and *lăm*.
+- In every phrasing, a listener hears the exact time, day and room, and whether that time is a start or an end. A break's length is exact too, if it's said. Every number follows the rules for *linh*, *mốt*, *tư* and *lăm*.
 - What's announced is that therapist's own appointment, and isn't canceled. The one announced as next is the earliest that's still to start.
 - Nobody is told that they're free while an appointment is under way, or is still to start today or tomorrow. During an appointment, the room and break buttons tell of it.
 - Less than 15 minutes into an appointment, every sentence gives its room, and its start or its end. Button 1 follows the table above. Both rest on there being no overlaps, which is proved below.
 
 **What a speaker is sent.**
 - A reply has only clips that the desk registered for that speaker, and no more than its space. It has the fullest phrasing that fits.
+- During a break, button 3 gives the break's length if any phrasing with it fits. Otherwise its reply is the same as button 1's, so it beeps only if button 1 would. That isn't so during an appointment.
+- Saying *ba mươi* for *rưỡi*, or leaving out a break's length, only ever replaces a beep. A sentence that would be played without them still is.
 - A speaker with space for 21 clips, and the 34 clips that the briefest style needs, has a phrasing for every answer.
 - A datagram is taken as a press exactly when it's laid out as above. A press that's answered gets one reply, addressed to its sender, from the saved schedule and the clock as they are then.
 - The reply repeats the press's button, owner and tag. Its status is 2 exactly when the owner has no speaker, and 1 exactly when no phrasing fits.
@@ -94,12 +98,13 @@ These hold for every schedule and minute, given that the library's store and its
 **What the desk changes.**
 - No change to the saved schedule gives a therapist two appointments at once, and a new schedule has none. A command that's added later has to prove that too. Nothing checks a folder of data that some other program wrote.
 - BOOK, CANCEL, MOVE and SPEAKER do what their line spells. They change no other speaker, and no other appointment that's to come or started in the last 90 days. A CANCEL or MOVE that names no standing appointment is refused.
-- A well-formed BOOK, CANCEL or MOVE is understood, and the schedule refuses it only for cause: it's over already, it overlaps, it names nothing that stands, or the schedule is full.
+- A CANCEL or MOVE that names a standing appointment that ended before today is refused as `past`. No change to the saved schedule, by any command, undoes such an appointment, unless it started over 90 days ago, when a booking may forget it.
+- A well-formed BOOK, CANCEL or MOVE is understood, and the schedule refuses it only for cause: the new appointment is over already or overlaps, the one named doesn't stand or ended before today, or the schedule is full.
 - A change is made only on a connection whose token was accepted, and never by a press. It gets `OK` only after the store has said that it's saved.
 
 ## What's only tested
 - That the store keeps what it has confirmed through a crash or a power failure, and discards all of a refused move, even with speakers and other desks at work.
-- The rest of the wording, and which words go with which clip. No native speaker has checked those, or the listener.
+- The rest of the wording, such as how thirty minutes are said without *rưỡi*, and which words go with which clip. No native speaker has checked those, or the listener.
 - That each datagram's bytes get from the socket to the code that reads and answers it, and that junk doesn't hold up a press. A flood that's faster than the server can read still loses presses.
 - That the desk's replies aren't held back, and that repeating an unconfirmed change settles it.
 - That a change is given the right time of day, by which it judges what's past or over 90 days old.

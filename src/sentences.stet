@@ -154,6 +154,8 @@ fn say_busy(end: Time, room: Room, style: Style, has_half: Bool) -> List<Clip> {
   prove hear(clips) == Heard { is_busy: true }
   clips += say_room(room, style)
   clips.push(:to)
+
+  // After "đến", the time is heard as an end.
   prove listen(Ear {}, clips) == Ear { heard: Heard { room, is_busy: true }, lead: :to }
   clips + times.say_time(end, style, has_half)
 }

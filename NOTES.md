@@ -1,21 +1,24 @@
 # Notes
 
 ## Open questions about the spec
-- **Should button 3 also fall back on button 1 during an appointment?** The ticket gives the fallback "during a break", but its "never beeps at the break button" names no time. It's built for breaks only, and rule 10 says so. During an appointment, a speaker that can't say its room and end still beeps at button 3, even if button 1 would speak. That can happen if it lacks a clip such as *đang có hẹn*, or has space for fewer than 14. In minutes 1 to 14, rules 5 and 9 forbid telling of the next one. After that, a late therapist would hear just what they hear on a break, and might rest while a customer waits. The alternative is to say what button 1 says whenever button 3 would beep.
+None.
 
 ## Rules that must always hold
 1. My speaker is never asked to play a clip that it doesn't have, or more clips than it can hold.
-2. The time that I hear is the time in the schedule, to the minute, and the room is the room.
-3. However short the sentence, I still hear the time and the room.
+2. The time that I hear is the time in the schedule, to the minute, and the room is the room. Every count, start, end and room is exact when it's sent, even for a stale or made-up marker.
+3. However short the sentence, I still hear the time and the room. A reading's summary names no room, and keeps just its count if its end is left out.
 4. I'm never told of a canceled appointment, or of somebody else's.
-5. I'm never told that I'm free, or told of a later appointment, when an earlier one is waiting. One that's under way counts as waiting for its first 15 minutes.
+5. I'm never told that I'm free, or told of a later appointment, when an earlier one is waiting. One that's under way counts as waiting for its first 15 minutes. A reading tells of later appointments after the earlier ones, and one that's booked behind its place waits for the next reading.
 6. I'm never booked for two appointments at once.
 7. Once the desk has been told OK, the change isn't lost, and only the desk can make one.
 8. No button tells me that I have no more appointments while one of mine is under way.
 9. Less than 15 minutes into an appointment, every sentence that I hear is about that appointment.
-10. During a break, my speaker never beeps at the break button when it could tell me of my next appointment.
-11. Saying *ba mươi* for *rưỡi*, or leaving out a break's length, only ever replaces a beep. A press that would play a sentence without them plays that same sentence.
+10. During a break, my speaker never beeps at the break button when it could tell me of my next appointment. During an appointment, it doesn't fall back on button 1.
+11. Saying *ba mươi* for *rưỡi*, or leaving out a break's length, only ever replaces a beep. A press that would play a sentence without them plays that same sentence, except that in a reading, *ba mươi* may also save an end from being left out.
 12. An appointment that ended before today is never canceled or moved. One that ended at midnight exactly counts as yesterday's.
+13. In a reading heard to its end, each of that day's appointments that stood throughout and hasn't started is told exactly once, in order, or beeped for. Only an appointment's first 15 minutes cut that short.
+14. A repeated press of button 4 gets the same part, also after a restart, while the schedule, speaker and minute are unchanged.
+15. A speaker that isn't partial never beeps.
 
 ## Other rules
 - Decided: the cooperative's number words are the standard ones: *mười lăm*, *hai mươi mốt*, *hai mươi tư*, *hai mươi lăm*, *một trăm linh năm*.
@@ -25,6 +28,9 @@
 - Decided: "next" looks to the end of tomorrow.
 - Decided: the server's clock is trusted, since the server can't tell a wrong one from a quiet week.
 - Decided: a desk has to stay connected for its replies.
+- Decided: the part of a reading that says what button 2 says never leaves out its end, which is its only time (rule 3). It beeps if button 2 would.
+- Decided: a reading's day is chosen at its first press, even if that tells only of the appointment under way.
+- Decided: a marker whose day is neither today nor tomorrow has nothing left to tell, so it gets status 0, no clips and zeros.
 - Two therapists may be booked into one room at once, since a room may have several beds.
 - A canceled appointment stays in the desk's list until another is booked for the same therapist and minute.
 - Booking a therapist forgets their appointments that started more than 90 days ago.

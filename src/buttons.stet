@@ -26,6 +26,7 @@ pub fn answer(schedule: Schedule, therapist: Therapist, button: Button, now: Min
     :go_to(_, _) => button is :room
     :rest(_, _, _) => button is :rest
     :busy(_, _) | :free => true
+    :summary(_, _, _) | :upcoming(_, _, _) => false
   }
 
   // What's announced is this therapist's, isn't canceled, and is the first that's still to start.

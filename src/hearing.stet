@@ -3,11 +3,14 @@
 import ./clips { Clip }
 
 // `start` and `end` are in minutes since today began, and `wait` is in minutes from now.
+// `count` is how many appointments are still to start today, or tomorrow if `is_tomorrow`.
 pub spec data Heard {
   start: Int? = none,
   end: Int? = none,
   room: Int? = none,
   wait: Int? = none,
+  count: Int? = none,
+  is_tomorrow: Bool = false,
   is_busy: Bool = false,
   is_free: Bool = false,
   is_muddled: Bool = false,  // Some words made no sense, or something was told twice.
@@ -54,11 +57,18 @@ spec fn with_phrase(heard: Heard, lead: Clip?, details: [Clip]) -> Heard? {
     }
   }
 
-  // Before a time, "lúc" is "at" and "đến" is "until".
+  // A sentence that begins with "mai" is about tomorrow.
+  if lead is none and details is [:tomorrow] { return Heard { ..heard, is_tomorrow: true } }
+
+  // Before a time, "lúc" is "at" and "đến" is "until". Without "nữa", "còn" gives a count.
   match try lead {
     :at_time | :appointment if heard.start is none => Heard { ..heard, start: try time_in(details) }
     :to if heard.end is none => Heard { ..heard, end: try time_in(details) }
     :room if heard.room is none => Heard { ..heard, room: try number_in(details) }
+    :remaining if details.last() != :more and heard.count is none => Heard {
+      ..heard,
+      count: try number_in(details),
+    }
     :remaining | :resting if heard.wait is none => Heard { ..heard, wait: try wait_in(details) }
     else => none
   }
@@ -87,6 +97,13 @@ pub proof fn tells_a_start_from_an_end() {
   claim hear([:busy, :three, :oclock, :afternoon]).is_muddled
   claim hear([:room, :two, :three, :oclock, :afternoon]).is_muddled
   claim hear([:room, :two, :room, :three]).is_muddled
+}
+
+pub proof fn tells_a_count_from_a_wait() {
+  claim hear([:remaining, :three, :appointment]) == Heard { count: 3 }
+  claim hear([:tomorrow, :remaining, :three, :appointment]) == Heard { count: 3, is_tomorrow: true }
+  claim hear([:remaining, :three, :minutes, :more]) == Heard { wait: 3 }
+  claim hear([:remaining, :three, :minutes]).is_muddled
 }
 
 // The number that these words make. It's none if they break the cooperative's rules, or aren't all

@@ -3,7 +3,7 @@ must only panic explicitly
 
 import ./clips { Clip, only_essential }
 import ./hearing { Ear, hear, Heard, listen, understand }
-import ./numbers
+import ./numbers { Sayable }
 import ./schedule { Room }
 import ./style { Style }
 import ./times { Time, Wait }
@@ -15,11 +15,18 @@ pub type Answer =
   | rest(wait: Wait, start: Time, room: Room)
   | busy(end: Time, room: Room)
   | free
+  | summary(count: Sayable, is_tomorrow: Bool, end: Time?)
+  | upcoming(start: Time, room: Room, end: Time?)
 
-// For a break, this is the next appointment alone. No other answer has anything to leave out.
-pub fn Answer.without_wait(self) -> Answer? {
-  :rest(_, start, room) = self else return none
-  :next(start, room)
+// The answer without a break's length or a reading's end. It's none if there's no such thing to
+// leave out. The end of an appointment under way has to stay, since it's the only time that's said.
+pub fn Answer.abridged(self) -> Answer? {
+  match self {
+    :rest(_, start, room) => :next(start, room)
+    :summary(count, is_tomorrow, some(_)) => :summary(count, is_tomorrow, none)
+    :upcoming(start, room, some(_)) => :upcoming(start, room, none)
+    else => none
+  }
 }
 
 // What a listener has to learn from any phrasing of the answer.
@@ -29,6 +36,8 @@ pub spec fn meaning(answer: Answer) -> Heard {
     :rest(wait, start, room) => Heard { start, room, wait }
     :busy(end, room) => Heard { end, room, is_busy: true }
     :free => Heard { is_free: true }
+    :summary(count, is_tomorrow, end) => Heard { count, is_tomorrow, end }
+    :upcoming(start, room, end) => Heard { start, room, end }
   }
 }
 
@@ -44,6 +53,10 @@ pub fn say(answer: Answer, style: Style, has_half: Bool) -> List<Clip> {
       say_rest(wait, style, has_half) + say_next(start, room, style, has_half)
     :busy(end, room) => say_busy(end, room, style, has_half)
     :free => [:no_appointment]
+    :summary(count, is_tomorrow, end) =>
+      say_count(count, is_tomorrow, style) + say_end(end, style, has_half)
+    :upcoming(start, room, end) =>
+      say_upcoming(start, room, style, has_half) + say_end(end, style, has_half)
   }
 }
 
@@ -53,6 +66,9 @@ pub spec fn Answer.is_at_half(self) -> Bool {
     :next(time, _) | :go_to(time, _) | :busy(time, _) => times.is_half_past(time)
     :rest(wait, time, _) => times.is_half_past(time) or times.is_hours_and_a_half(wait)
     :free => false
+    :summary(_, _, end) => end is some(time) and times.is_half_past(time)
+    :upcoming(start, _, end) =>
+      times.is_half_past(start) or (end is some(time) and times.is_half_past(time))
   }
 }
 
@@ -158,6 +174,42 @@ fn say_busy(end: Time, room: Room, style: Style, has_half: Bool) -> List<Clip> {
   // After "đến", the time is heard as an end.
   prove listen(Ear {}, clips) == Ear { heard: Heard { room, is_busy: true }, lead: :to }
   clips + times.say_time(end, style, has_half)
+}
+
+fn say_count(count: Sayable, is_tomorrow: Bool, style: Style) -> List<Clip> {
+  claim hear(result) == Heard { count, is_tomorrow }
+  claim if style is :briefest { result.size <= 7 and only_essential(result, has_half: false) }
+
+  var clips = List<Clip>()
+  if is_tomorrow { clips.push(:tomorrow) }
+  if style is :full { clips.push(:you) }
+  clips.push(:remaining)
+  clips += numbers.say(count, style.numbers)
+  clips.push(:appointment)
+  clips
+}
+
+fn say_upcoming(start: Time, room: Room, style: Style, has_half: Bool) -> List<Clip> {
+  claim hear(result) == Heard { start, room }
+  claim if style is :briefest { result.size <= 13 and only_essential(result, has_half) }
+
+  var clips: List<Clip> = [:appointment]
+  if style is not :briefest { clips.push(:at_time) }
+  clips += times.say_time(start, style, has_half)
+  if style is :full { clips.push(:in_place) }
+  clips + say_room(room, style)
+}
+
+fn say_end(end: Time?, style: Style, has_half: Bool) -> List<Clip> {
+  claim every ear: Ear {
+    heard = understand(ear)
+    if heard.end is none { understand(listen(ear, result)) == Heard { ..heard, end } }
+  }
+
+  claim if style is :briefest { result.size <= 8 and only_essential(result, has_half) }
+
+  time = end else return []
+  [Clip.to] + times.say_time(time, style, has_half)
 }
 
 fn say_room(room: Room, style: Style) -> List<Clip> {

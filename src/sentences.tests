@@ -30,6 +30,30 @@ expect in_each_style(:busy(11 * 60 + 15, 4)) == [
   "đang có hẹn phòng bốn đến mười một giờ mười lăm trưa",
 ]
 
+expect in_each_style(:summary(21, false, 18 * 60 + 30)) == [
+  "bạn còn hai mươi mốt hẹn đến sáu giờ ba mươi phút tối nay",
+  "còn hai mươi mốt hẹn đến sáu giờ rưỡi tối",
+  "còn hai mốt hẹn đến sáu giờ rưỡi tối",
+]
+
+expect in_each_style(:summary(105, true, none)) == [
+  "mai bạn còn một trăm linh năm hẹn",
+  "mai còn một trăm linh năm hẹn",
+  "mai còn một trăm linh năm hẹn",
+]
+
+expect in_each_style(:upcoming(quarter_to_three, 25, 1440 + 30)) == [
+  "hẹn lúc hai giờ bốn mươi lăm phút chiều nay ở phòng hai mươi lăm đến không giờ ba mươi phút sáng mai",
+  "hẹn lúc hai giờ bốn mươi lăm chiều phòng hai mươi lăm đến không giờ ba mươi sáng mai",
+  "hẹn hai giờ bốn lăm chiều phòng hai lăm đến không giờ ba mươi sáng mai",
+]
+
+expect in_each_style(:upcoming(9 * 60, 3, none)) == [
+  "hẹn lúc chín giờ sáng nay ở phòng ba",
+  "hẹn lúc chín giờ sáng phòng ba",
+  "hẹn chín giờ sáng phòng ba",
+]
+
 expect transcript(say(:free, each(Style.all), each(true, false)))
   == "hôm nay và ngày mai không còn lịch hẹn nào nữa"
 

@@ -39,6 +39,7 @@ test "a complete speaker has just enough for the longest answer" {
   least = speaker(21, without: Clip.all.filter(clip => not clip.is_essential()))
   expect least.is_complete() and least.phrase(longest)?.size == 21
   expect not least.has(:half) and least.phrase(:rest(46 * 60 + 30, 47 * 60 + 30, 999))?.size == 21
+  expect least.phrase(:upcoming(47 * 60 + 58, 999, 47 * 60 + 59))?.size == 21
   expect not speaker(20).is_complete() and speaker(20).phrase(longest) is none
   expect not speaker(99, without: [:final_five]).is_complete()
 }

@@ -201,7 +201,7 @@ pub fn State.reply(self, therapist: Therapist, button: Button, now: Minute) -> R
   speaker = @speakers.get(therapist) else return :no_speaker
   answer = buttons.answer(@schedule, therapist, button, now)
   if speaker.phrase(answer) is some(sentence) { return :say(sentence) }
-  briefer = answer.without_wait() else return :cannot_say
+  briefer = answer.abridged() else return :cannot_say
   :say(speaker.phrase(briefer) else return :cannot_say)
 }
 

@@ -1,13 +1,13 @@
 // What each button tells a therapist.
 must only panic explicitly
 
-import ./local_time { Minute, minutes_per_day, start_of_day }
+import ./local_time { midnight_of, Minute, minutes_per_day, start_of_day }
 import ./schedule { Appointment, Schedule, Therapist }
 import ./sentences { Answer }
 
 // A press can't show whether a therapist has reached the room. For this many minutes after an
 // appointment starts, they may still be on their way.
-const late_minutes = 15
+pub const late_minutes = 15
 
 pub table Button | number: u8 {
   next           | 1
@@ -84,7 +84,7 @@ pub fn answer(schedule: Schedule, therapist: Therapist, button: Button, now: Min
     }
   }
 
-  midnight = now - now.floor_mod(minutes_per_day)
+  midnight = midnight_of(now)
   appointments = schedule.during(therapist, now, midnight + 2 * minutes_per_day)
   if appointments.first_where(it => it.start <= now) is some(current) {
     may_be_late = current.start < now < current.start + late_minutes

@@ -14,6 +14,9 @@ pub fn minute_of(moment: Moment) -> Minute {
   moment.ms().floor_div(60_000) + minutes_ahead_of_utc
 }
 
+// The first minute of the day that this one is in.
+pub fn midnight_of(minute: Int) -> Int { minute - minute.floor_mod(minutes_per_day) }
+
 pub spec fn start_of_day(now: Int) -> Int { now - now.floor_mod(24 * 60) }
 
 // The minute that a date and a time name, if they're written as 2027-03-01 and 14:30 are.

@@ -1,6 +1,6 @@
 // Every therapist's appointments. One is known by its therapist and the minute that it starts.
 import server/store
-import ./local_time { Minute, minutes_per_day, start_of_day }
+import ./local_time { midnight_of, Minute, minutes_per_day, start_of_day }
 import ./refusal { Refusal }
 
 const max_bookings = 1_000_000
@@ -95,7 +95,7 @@ pub proof fn only_one_is_under_way(schedule: Schedule, who: Therapist, it: Appoi
 }
 
 // Returns the therapist's appointments that take up any minute in `from..to`, apart from
-// canceled ones.
+// canceled ones. The earliest comes first.
 pub fn Schedule.during(self, therapist: Therapist, from: Int, to: Int) -> List<Appointment> {
   claim every it in result { @stands(therapist, it) and it.overlaps(from, to) }
   claim every it: Appointment {
@@ -206,7 +206,7 @@ pub fn Schedule.cancel(edit self, therapist: Therapist, start: Minute, now: Minu
 
   booking = @bookings.get((therapist, start)) else fail Refusal.missing
   if booking.is_canceled { fail Refusal.canceled }
-  midnight = now - now.floor_mod(minutes_per_day)
+  midnight = midnight_of(now)
   if booking.at(start).end() <= midnight { fail Refusal.past }
   @bookings.put((therapist, start), Booking { ..booking, is_canceled: true })
 }

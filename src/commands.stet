@@ -3,11 +3,16 @@ import ./buttons { Button }
 import ./changes { Change }
 import ./clips { Clip }
 import ./local_time { Minute, minute_named }
+import ./readings
 import ./refusal { Refusal }
 import ./schedule { Appointment, Length, Room, Therapist }
 import ./speakers { Space, Speaker }
 
-pub type Command = change(Change) | list(Therapist, midnight: Minute) | hear(Therapist, Button)
+pub type Command =
+  | change(Change)
+  | list(Therapist, midnight: Minute)
+  | hear(Therapist, Button)
+  | hear_reading(Therapist)
 
 // Whether these words ask for this change.
 pub spec fn asks_for(words: [[u8]], change: Change) -> Bool {
@@ -71,7 +76,9 @@ pub fn parse(line: [u8]) -> Command fails Refusal {
     ["LIST", who, date] =>
       :list(parse_therapist(who), local_time.parse_date(date) else fail :invalid)
     ["HEAR", who, button] => {
-      :hear(parse_therapist(who), Button.from_number(parse_number(button)) else fail :invalid)
+      number = parse_number(button)
+      if number == readings.button_number { return :hear_reading(parse_therapist(who)) }
+      :hear(parse_therapist(who), Button.from_number(number) else fail :invalid)
     }
     else => :change(parse_change(words))
   }
@@ -154,7 +161,8 @@ expect parse("SPEAKER 7 12 0-2,9,1")
 
 expect parse("SPEAKER 7 12 {each("3-2", "0-42", "1,", "-1", "1-2-3", "all")}") fails :invalid
 expect parse("SPEAKER 7 {each(0, 256)} 0-41") fails :invalid
-expect parse("HEAR 7 {each(0, 4)}") fails :invalid
+expect parse("HEAR 7 {each(0, 5)}") fails :invalid
+expect parse("HEAR 7 4") == :hear_reading(7)
 
 expect parse("BOOK 7 1970-01-01 10:00 60 204")
   == :change(:book(7, Appointment { start: 600, length: 60, room: 204 }))

@@ -102,6 +102,9 @@ fn run(command: Command) -> Text {
     :hear(therapist, button) => {
       preview(database.state().reply(therapist, button, local_time.minute_of(Clock.now())))
     }
+    :hear_reading(therapist) => {
+      preview_reading(database.state().reading(therapist, local_time.minute_of(Clock.now())))
+    }
   }
 }
 
@@ -111,6 +114,19 @@ fn preview(reply: Reply) -> Text {
     :cannot_say => "ERR cannot_say"
     :no_speaker => "ERR no_speaker"
   }
+}
+
+fn preview_reading(replies: [Reply]) -> Text {
+  var lines = "OK {replies.size}"
+  for reply in replies {
+    match reply {
+      :say(sentence) => lines.add("\n{clips.transcript(sentence)}")
+      :cannot_say => lines.add("\nbeep")
+      :no_speaker => return preview(reply)
+    }
+  }
+
+  lines
 }
 
 fn listing(day: [Listed]) -> Text {

@@ -443,6 +443,132 @@ test "a speaker without rưỡi says ba mươi, and isn't partial for that alone
   })
 }
 
+// It's 08:00, and therapist 7 has three appointments today and one tomorrow.
+fn book_whole_day(space: Int = 13) {
+  set_clock("08:00:00")
+  expect from_desk("SPEAKER 7 {space} 0-41") == if space < 21 { "OK partial" } else { "OK" }
+  for details in ["01 09:00 60 3", "01 14:30 60 25", "01 17:00 90 4", "02 08:00 60 11"] {
+    expect from_desk("BOOK 7 2027-03-{details}") == "OK"
+  }
+}
+
+// Checks the parts that HEAR shows for button 4.
+fn expect_reading(parts: List<Text>, therapist: u8 = 7) {
+  expect from_desk("HEAR {therapist} 4") == "OK {parts.size}\n{parts.join("\n")}"
+}
+
+test "button 4 reads a summary, and then each of the day's appointments" {
+  with_server(() => {
+    book_whole_day(space: 30)
+    expect_reading([
+      "bạn còn ba hẹn đến sáu giờ ba mươi phút tối nay",
+      "hẹn lúc chín giờ sáng nay ở phòng ba đến mười giờ sáng nay",
+      "hẹn lúc hai giờ ba mươi phút chiều nay ở phòng hai mươi lăm đến ba giờ ba mươi phút chiều nay",
+      "hẹn lúc năm giờ chiều nay ở phòng bốn đến sáu giờ ba mươi phút tối nay",
+    ])
+  })
+}
+
+const three_left = "bạn còn ba hẹn đến sáu giờ ba mươi phút tối nay"
+const nine_to_ten = "hẹn lúc chín giờ sáng phòng ba đến mười giờ sáng"
+const two_thirty_on = "hẹn hai giờ rưỡi chiều phòng hai lăm đến ba giờ rưỡi chiều"
+const five_on = "hẹn lúc năm giờ chiều phòng bốn đến sáu giờ rưỡi tối"
+
+test "with less space, a part is briefer, then loses its end, and then is beeped for" {
+  with_server(() => {
+    book_whole_day()
+    expect_reading([three_left, nine_to_ten, two_thirty_on, five_on])
+    expect from_desk("SPEAKER 7 12 0-41") == "OK partial"
+    expect_reading([
+      three_left,
+      nine_to_ten,
+      "hẹn lúc hai giờ rưỡi chiều phòng hai mươi lăm",
+      five_on,
+    ])
+    expect from_desk("SPEAKER 7 6 0-41") == "OK partial"
+    expect_reading([
+      "bạn còn ba hẹn",
+      "hẹn chín giờ sáng phòng ba",
+      "beep",
+      "hẹn năm giờ chiều phòng bốn",
+    ])
+  })
+}
+
+test "a speaker without rưỡi says ba mươi sooner than leave out an end" {
+  with_server(() => {
+    book_whole_day()
+    expect from_desk("SPEAKER 7 12 0-19,21-41") == "OK partial"
+    expect_reading([
+      three_left,
+      nine_to_ten,
+      "hẹn lúc hai giờ ba mươi chiều phòng hai mươi lăm",
+      "hẹn năm giờ chiều phòng bốn đến sáu giờ ba mươi tối",
+    ])
+  })
+}
+
+const until_ten = "bạn đang có hẹn ở phòng ba đến mười giờ sáng nay"
+
+test "an appointment under way is read first, and alone for its first 15 minutes" {
+  with_server(() => {
+    book_whole_day()
+    for clock in ["09:00:00", "09:14:59"] {
+      set_clock(clock)
+      expect_reading([until_ten])
+    }
+
+    set_clock("09:15:00")
+    expect_reading([
+      until_ten,
+      "bạn còn hai hẹn đến sáu giờ ba mươi phút tối nay",
+      two_thirty_on,
+      five_on,
+    ])
+  })
+}
+
+test "the appointment under way is beeped for sooner than told with no time" {
+  with_server(() => {
+    book_whole_day(space: 6)
+    set_clock("09:14:00")
+    expect_reading(["beep"])
+    set_clock("09:15:00")
+    expect_reading(["beep", "bạn còn hai hẹn", "beep", "hẹn năm giờ chiều phòng bốn"])
+  })
+}
+
+const one_tomorrow = "mai bạn còn một hẹn đến chín giờ sáng mai"
+
+test "once today is done, button 4 reads tomorrow, and then says that there's no more" {
+  with_server(() => {
+    book_whole_day()
+    set_clock("18:30:00")
+    expect_reading([one_tomorrow, "hẹn tám giờ sáng mai phòng mười một đến chín giờ sáng mai"])
+    set_clock("10:00:00", "2027-03-02")
+    expect_reading(["hôm nay và ngày mai không còn lịch hẹn nào nữa"])
+  })
+}
+
+test "an end isn't said if it's at the midnight that ends tomorrow" {
+  with_server(() => {
+    book_whole_day()
+    expect from_desk("SPEAKER 8 30 0-41") == "OK"
+    expect from_desk("BOOK 8 2027-03-02 23:00 60 5") == "OK"
+    expect_reading(
+      ["mai bạn còn một hẹn", "hẹn lúc mười một giờ đêm mai ở phòng năm"],
+      therapist: 8,
+    )
+  })
+}
+
+test "a therapist with no speaker has no reading" {
+  with_server(() => {
+    book_whole_day()
+    expect from_desk("HEAR 9 4") == "ERR no_speaker"
+  })
+}
+
 test "a repeated press doesn't announce what's been canceled, even after a power failure" {
   with_server(() => {
     book_evening()

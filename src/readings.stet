@@ -9,6 +9,8 @@ import ./schedule { Appointment, Schedule, Therapist }
 import ./sentences { Answer }
 import ./times { Time }
 
+pub const button_number = 4
+
 // Zero begins a reading, and follows its last part.
 pub type Marker = u64
 

@@ -6,9 +6,10 @@ import ./changes { Change }
 import ./clips { Clip }
 import ./hearing { hear, Heard }
 import ./local_time { Minute, start_of_day }
+import ./readings { Marker }
 import ./refusal { Refusal }
 import ./schedule { Appointment, Schedule, Therapist }
-import ./sentences { meaning }
+import ./sentences { Answer, meaning }
 import ./speakers { Speaker }
 import ./style { Style }
 
@@ -199,7 +200,10 @@ pub fn State.reply(self, therapist: Therapist, button: Button, now: Minute) -> R
   }
 
   speaker = @speakers.get(therapist) else return :no_speaker
-  answer = buttons.answer(@schedule, therapist, button, now)
+  reply_with(buttons.answer(@schedule, therapist, button, now), speaker)
+}
+
+fn reply_with(answer: Answer, speaker: Speaker) -> Reply {
   if speaker.phrase(answer) is some(sentence) { return :say(sentence) }
   briefer = answer.abridged() else return :cannot_say
   :say(speaker.phrase(briefer) else return :cannot_say)
@@ -215,5 +219,26 @@ pub proof fn break_button_says_no_less(state: State, therapist: Therapist, now: 
   claim if state.reply(therapist, :rest, now) returns at_break
       and state.reply(therapist, :next, now) returns at_next {
     at_break == at_next or (at_break is :say(sentence) and hear(sentence).wait is not none)
+  }
+}
+
+// The reply to one press of button 4, and the marker that asks for the part after it.
+pub data Turn { reply: Reply, next: Marker = 0 }
+
+pub fn State.turn(self, therapist: Therapist, marker: Marker, now: Minute) -> Turn {
+  speaker = @speakers.get(therapist) else return Turn { reply: :no_speaker }
+  part = readings.part(@schedule, therapist, marker, now)
+  answer = part.answer else return Turn { reply: :say([]) }
+  Turn { reply: reply_with(answer, speaker), next: part.next }
+}
+
+// The replies that a speaker would get if it went through a whole reading in this minute.
+pub fn State.reading(self, therapist: Therapist, now: Minute) -> List<Reply> {
+  var replies = List<Reply>(), marker: Marker = 0
+  loop {
+    turn = @turn(therapist, marker, now)
+    replies.push(turn.reply)
+    marker = turn.next
+    if marker == 0 { return replies }
   }
 }

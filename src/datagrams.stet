@@ -2,21 +2,27 @@
 must only panic explicitly
 
 import ./buttons { Button }
+import ./readings { Marker }
 import ./schedule { Therapist }
 import ./state { Reply }
 
-pub const press_size = 6
+const header_size = 6
+pub const max_press_size = header_size + 8
+
+// Buttons 1 to 3 ask for one sentence, and button 4 for a part of a reading.
+pub type Request = sentence(Button) | part(Marker)
 
 // A speaker gives each press a new `tag`, so that it can tell a late reply to an earlier one.
-pub data Press { button: Button, therapist: Therapist, tag: u16 }
+pub data Press { request: Request, therapist: Therapist, tag: u16 }
 
 // Whether these bytes are this press, as README.md lays it out.
 pub spec fn spells(bytes: [u8], press: Press) -> Bool {
-  bytes is ['P', button, who_high, who_low, tag_high, tag_low]
-    and button == match press.button {
-      :next => 1
-      :room => 2
-      :rest => 3
+  bytes is ['P', button, who_high, who_low, tag_high, tag_low, ..]
+    and match press.request {
+      :sentence(:next) => button == 1 and bytes.size == 6
+      :sentence(:room) => button == 2 and bytes.size == 6
+      :sentence(:rest) => button == 3 and bytes.size == 6
+      :part(marker) => button == 4 and bytes.size == 14 and bytes.be64(6) == marker
     }
     and 256 * who_high + who_low == press.therapist
     and 256 * tag_high + tag_low == press.tag
@@ -26,19 +32,24 @@ pub spec fn spells(bytes: [u8], press: Press) -> Bool {
 pub fn parse_press(bytes: [u8]) -> Press? {
   claim every press: Press { (result == press) == spells(bytes, press) }
 
-  if bytes.size != press_size or bytes[0] != 'P' { return none }
-  Press {
-    button: try Button.from_number(bytes[1]),
-    therapist: try Therapist.of(try bytes.be16(2)),
-    tag: try bytes.be16(4),
+  ['P', button, ..] = bytes else return none
+  is_reading = button == readings.button_number
+  if bytes.size != if is_reading { max_press_size } else { header_size } { return none }
+  request: Request = if is_reading {
+    :part(try bytes.be64(header_size))
+  } else {
+    :sentence(try Button.from_number(button))
   }
+
+  Press { request, therapist: try Therapist.of(try bytes.be16(2)), tag: try bytes.be16(4) }
 }
 
-pub fn encode_reply(press: Press, reply: Reply) -> List<u8> {
+// `next` is sent only in reply to button 4.
+pub fn encode_reply(press: Press, reply: Reply, next: Marker = 0) -> List<u8> {
   // The header repeats the press, and then has the status.
   claim result.size >= 7 and result[0] == 'R'
   claim every request: List<u8> {
-    if spells(request, press) { result[1..6] == request[1..] }
+    if spells(request, press) { result[1..6] == request[1..6] }
   }
 
   claim result[6] == match reply {
@@ -47,37 +58,55 @@ pub fn encode_reply(press: Press, reply: Reply) -> List<u8> {
     :no_speaker => 2
   }
 
-  // After the header come the sentence's clips, and nothing else.
+  // After the header come a reading's next marker, the sentence's clips, and nothing else.
+  claim if press.request is :part(_) { result.be64(7) == next }
+  spec clips_at = if press.request is :part(_) { 15 } else { 7 }
   claim if reply is :say(sentence) {
-    result[7..] == sentence.map(clip => clip.number)
+    result[clips_at..] == sentence.map(clip => clip.number)
   } else {
-    result.size == 7
+    result.size == clips_at
   }
 
-  var bytes: List<u8> = ['R', press.button.number]
+  var bytes: List<u8> = ['R']
+  bytes.push(match press.request {
+    :sentence(button) => button.number
+    :part(_) => readings.button_number
+  })
+
   bytes.put_be16(u16(press.therapist))
   bytes.put_be16(press.tag)
-  match reply {
-    :say(sentence) => {
-      bytes.push(0)
-      bytes += sentence.map(clip => clip.number)
-    }
-    :cannot_say => bytes.push(1)
-    :no_speaker => bytes.push(2)
-  }
+  bytes.push(match reply {
+    :say(_) => 0
+    :cannot_say => 1
+    :no_speaker => 2
+  })
 
+  if press.request is :part(_) { bytes.put_be64(next) }
+  if reply is :say(sentence) { bytes += sentence.map(clip => clip.number) }
   bytes
 }
 
-const sample = Press { button: :room, therapist: 258, tag: 0xABCD }
+const sample = Press { request: :sentence(:room), therapist: 258, tag: 0xABCD }
 
 expect parse_press(['P', 2, 1, 2, 0xAB, 0xCD]) == sample
 expect encode_reply(sample, :say([:room, :three])) == ['R', 2, 1, 2, 0xAB, 0xCD, 0, 28, 3]
 expect encode_reply(sample, :cannot_say) == ['R', 2, 1, 2, 0xAB, 0xCD, 1]
 expect encode_reply(sample, :no_speaker) == ['R', 2, 1, 2, 0xAB, 0xCD, 2]
 
+const marked = Press { ..sample, request: :part(0x0102_0304_0506_0708) }
+
+expect parse_press(['P', 4, 1, 2, 0xAB, 0xCD, 1, 2, 3, 4, 5, 6, 7, 8]) == marked
+
+expect encode_reply(marked, :say([:room, :three]), next: 0x0109)
+  == ['R', 4, 1, 2, 0xAB, 0xCD, 0, 0, 0, 0, 0, 0, 0, 1, 9, 28, 3]
+
+expect encode_reply(marked, :cannot_say, next: 0x0109)
+  == ['R', 4, 1, 2, 0xAB, 0xCD, 1, 0, 0, 0, 0, 0, 0, 1, 9]
+
 test "a reply begins by repeating its press, and isn't one itself" (press: Press, reply: Reply) {
   bytes = encode_reply(press, reply)
   expect parse_press(bytes) is none
-  expect parse_press(concat(["P", bytes[1..press_size]])) == press
+  var repeated = concat(["P", bytes[1..header_size]])
+  if press.request is :part(marker) { repeated.put_be64(marker) }
+  expect parse_press(repeated) == press
 }

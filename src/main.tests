@@ -452,8 +452,27 @@ fn book_whole_day(space: Int = 13) {
   }
 }
 
-// Checks the parts that HEAR shows for button 4.
+// Presses button 4. Returns the words that the speaker plays, or "beep", and the next marker.
+fn hear_part(marker: u64, therapist: u8 = 7, speaker: Str = "speaker") -> (Text, u64) {
+  var press: List<u8> = ['P', 4, 0, therapist, 1, 2]
+  press.put_be64(marker)
+  reply = exchange(press, speaker)
+  expect reply.starts_with(['R', 4, 0, therapist, 1, 2])
+  next = reply.be64(7) else panic("the reply has no marker")
+  if reply[6] == 1 and reply.size == 15 { return ("beep", next) }
+  expect reply[6] == 0
+  (transcript(reply[15..].map(number => Clip.all[number])), next)
+}
+
+// The parts from this marker on, until one comes with a marker of zeros.
+fn hear_parts(marker: u64, therapist: u8 = 7, speaker: Str = "speaker") -> List<Text> {
+  (words, next) = hear_part(marker, therapist, speaker)
+  if next == 0 { [words] } else { [words] + hear_parts(next, therapist, speaker) }
+}
+
+// Checks both what button 4 plays and what HEAR shows.
 fn expect_reading(parts: List<Text>, therapist: u8 = 7) {
+  expect hear_parts(0, therapist) == parts
   expect from_desk("HEAR {therapist} 4") == "OK {parts.size}\n{parts.join("\n")}"
 }
 
@@ -513,8 +532,11 @@ const until_ten = "bạn đang có hẹn ở phòng ba đến mười giờ sán
 test "an appointment under way is read first, and alone for its first 15 minutes" {
   with_server(() => {
     book_whole_day()
+    set_clock("08:59:00")
+    (_, marker) = hear_part(0)
     for clock in ["09:00:00", "09:14:59"] {
       set_clock(clock)
+      expect hear_part(marker) == (until_ten, 0)
       expect_reading([until_ten])
     }
 
@@ -566,6 +588,74 @@ test "a therapist with no speaker has no reading" {
   with_server(() => {
     book_whole_day()
     expect from_desk("HEAR 9 4") == "ERR no_speaker"
+    press = concat(["P\x04\0\x09\x01\x02", each(0, hear_part(0).1).be_bytes()])
+    expect exchange(press) == ['R', 4, 0, 9, 1, 2, 2, 0, 0, 0, 0, 0, 0, 0, 0]
+  })
+}
+
+test "only button 4 has a marker, and it always has one" {
+  with_server(() => {
+    book_whole_day()
+    for (button, size) in [(4, 6), (4, 13), (4, 15), (1, 14), (2, 14), (3, 14), (5, 14)] {
+      var press: List<u8> = ['P', u8(button), 0, 7, 1, 2]
+      press.grow_to(size, 0)
+      expect exchange(press).is_empty()
+    }
+
+    expect hear_part(0).0 == three_left
+  })
+}
+
+test "a reading of tomorrow goes on after midnight, as today's" {
+  with_server(() => {
+    book_whole_day()
+    set_clock("23:59:00")
+    (summary, marker) = hear_part(0)
+    expect summary == one_tomorrow
+    set_clock("00:00:00", "2027-03-02")
+    expect hear_parts(marker) == ["hẹn lúc tám giờ sáng phòng mười một đến chín giờ sáng"]
+  })
+}
+
+// Hears the summary and the part for 09:00 after `book_whole_day`, and returns the next marker.
+fn hear_until_nine() -> u64 {
+  (words, marker) = hear_part(hear_part(0).1)
+  expect words == nine_to_ten
+  marker
+}
+
+const eleven_on = "hẹn lúc mười một giờ trưa phòng hai đến mười hai giờ trưa"
+
+test "a booking in mid-reading is told only if it starts after the last one told" {
+  with_server(() => {
+    book_whole_day()
+    marker = hear_until_nine()
+    expect from_desk("CANCEL 7 2027-03-01 14:30") == "OK"
+    expect from_desk("BOOK 7 2027-03-01 08:30 20 1") == "OK"
+    expect from_desk("BOOK 7 2027-03-01 11:00 60 2") == "OK"
+    expect hear_parts(marker) == [eleven_on, five_on]
+  })
+}
+
+test "a reading ends in silence if the rest of its day is canceled" {
+  with_server(() => {
+    book_whole_day()
+    marker = hear_until_nine()
+    for clock in ["14:30", "17:00"] { expect from_desk("CANCEL 7 2027-03-01 {clock}") == "OK" }
+    expect hear_part(marker) == ("", 0)
+  })
+}
+
+test "a repeated marker gets the same part, also after a restart" {
+  with_server(() => {
+    book_whole_day()
+    (_, marker) = hear_part(0)
+    first = hear_part(marker)
+    expect first.0 == nine_to_ten
+    expect hear_part(marker) == first
+    power_loss()
+    start([])
+    expect hear_part(marker) == first
   })
 }
 
@@ -663,11 +753,12 @@ data Stray {
   is_reply: Bool,
   button: u8 where it <= 4,
   owner: u8 where it <= 8,
-  size: Int where 1 <= it <= 8,
+  size: Int where 1 <= it <= 16,
 }
 
 fn Stray.bytes(self) -> List<u8> {
-  bytes: List<u8> = [if @is_reply { 'R' } else { 'P' }, @button, 0, @owner, 3, 4, 5, 6]
+  var bytes: List<u8> = [if @is_reply { 'R' } else { 'P' }, @button, 0, @owner, 3, 4, 5, 6]
+  bytes.grow_to(16, 7)
   bytes[..@size]
 }
 

@@ -4,7 +4,7 @@ import tasks
 import server/saved_state
 import ./datagrams { Press }
 import ./local_time
-import ./state { database, State }
+import ./state { database, State, Turn }
 
 data Received { sender: net.Peer, press: Press }
 
@@ -31,7 +31,7 @@ fn next_press(socket: net.Socket) -> tasks.Next<Received> {
 
   loop {
     var bytes = List<u8>()
-    match Udp.receive(socket, edit bytes, datagrams.press_size) {
+    match Udp.receive(socket, edit bytes, datagrams.max_press_size) {
       :ok(_, sender) => {
         if datagrams.parse_press(bytes) is some(press) { return :ok(Received { sender, press }) }
       }
@@ -50,18 +50,28 @@ fn answer(socket: net.Socket, received: Received) {
     identical(to, received.sender)
       and last Clock.now returned moment
       and last saved_state.Database<State>.state(_) returned saved
-      and bytes == datagrams.encode_reply(
-        asked,
-        saved.reply(asked.therapist, asked.button, local_time.minute_of(moment)),
-      )
+      and match asked.request {
+        :sentence(button) => bytes == datagrams.encode_reply(
+          asked,
+          saved.reply(asked.therapist, button, local_time.minute_of(moment)),
+        )
+        :part(marker) => {
+          due = saved.turn(asked.therapist, marker, local_time.minute_of(moment))
+          bytes == datagrams.encode_reply(asked, due.reply, due.next)
+        }
+      }
   }
 
   claim Udp.reply.calls.size == 1
 
   Received { sender, press } = received
   now = local_time.minute_of(Clock.now())
-  reply = database.state().reply(press.therapist, press.button, now)
+  saved = database.state()
+  turn = match press.request {
+    :sentence(button) => Turn { reply: saved.reply(press.therapist, button, now) }
+    :part(marker) => saved.turn(press.therapist, marker, now)
+  }
 
   // If this is lost, the speaker asks again.
-  _ = Udp.reply(socket, sender, datagrams.encode_reply(press, reply))
+  _ = Udp.reply(socket, sender, datagrams.encode_reply(press, turn.reply, turn.next))
 }

@@ -688,6 +688,43 @@ test "speakers that ask during a move hear the old time or the new, and never a 
   })
 }
 
+test "speakers that read the day during a move hear the old time or the new, once" {
+  with_server(() => {
+    book_whole_day()
+    marker = hear_until_nine()
+    (reply, heard) = simulate(
+      only: [],
+      () => tasks.all(
+        () => from_desk("MOVE 7 2027-03-01 14:30 7 2027-03-01 11:00 60 2"),
+        () => tasks.map_index(2, i => hear_parts(marker, speaker: "speaker-{i}")),
+      ),
+    )
+    expect reply == "OK"
+    expect heard.all(parts => parts == [two_thirty_on, five_on] or parts == [eleven_on, five_on])
+    expect hear_parts(marker) == [eleven_on, five_on]
+  })
+}
+
+test "a made-up marker gets a true part or nothing" (made_up: u64, nudge: i16) {
+  with_server(() => {
+    book_whole_day()
+    true_parts: List<Text> = [
+      "",
+      three_left,
+      nine_to_ten,
+      two_thirty_on,
+      five_on,
+      one_tomorrow,
+      "hẹn tám giờ sáng mai phòng mười một đến chín giờ sáng mai",
+    ]
+
+    // Few random markers name today or tomorrow, as those near a real one do.
+    for marker in [made_up, u64(Int(hear_part(0).1) + nudge / 4)] {
+      expect hear_parts(marker).all(words => true_parts.has(words))
+    }
+  })
+}
+
 test "a speaker isn't kept waiting by a slow disk, and hears only what's saved" {
   with_server(() => {
     book_evening()
@@ -809,7 +846,11 @@ fn clock_of(minute: Int) -> Text {
 fn Visit.name(self) -> Text { "{@who} {date_of(@start)} {clock_of(@start)}" }
 fn Visit.details(self) -> Text { "{@name()} {@length} {@room}" }
 
-type Model { now: Int = 23 * 60 + 20, visits: List<Visit> = [] }
+type Model {
+  now: Int = 23 * 60 + 20,
+  visits: List<Visit> = [],
+  markers: List<(Who, u64, Reading?)> = [],
+}
 
 fn Model.standing(self, who: Who) -> List<Visit> {
   @visits.filter(it => it.who == who and not it.is_canceled).sorted_by(it => it.start)
@@ -872,6 +913,65 @@ fn Model.answer(self, who: Who, button: u8) -> Answer {
   }
 }
 
+// A reading in progress. `day` counts from 2027-03-01, and `told` is the last start that was told.
+data Reading { day: Int, is_summary_due: Bool = true, told: Int = -1 }
+
+// The part that a press of button 4 gets, and what's then left of the reading.
+fn Model.part(self, who: Who, reading: Reading?) -> (Answer?, Reading?) {
+  visits = @standing(who)
+  current = visits.first_where(it => it.start <= @now < it.start + it.length)
+  if current is some(it) and @now - it.start <= 14 { return (@answer(who, 2), none) }
+  if reading is some(begun) { return @part_of(who, begun) }
+
+  today = @now / 1440
+  for day in today..=today + 1 {
+    if visits.any(it => it.start >= @now and it.start / 1440 == day) {
+      if current is none { return @part_of(who, Reading { day }) }
+      return (@answer(who, 2), Reading { day })
+    }
+  }
+
+  (@answer(who, 2), none)
+}
+
+fn Model.part_of(self, who: Who, reading: Reading) -> (Answer?, Reading?) {
+  midnight = @now / 1440 * 1440
+  left = @standing(who).filter(it => {
+    it.start >= @now and it.start / 1440 == reading.day and it.start > reading.told
+  })
+
+  first = left.first() else return (none, none)
+  if reading.is_summary_due {
+    end = left.map(it => it.start + it.length).max() else panic("one is left")
+    summary: Answer = :summary(left.size, reading.day > @now / 1440, end - midnight)
+    return (summary, Reading { ..reading, is_summary_due: false })
+  }
+
+  upcoming: Answer =
+    :upcoming(first.start - midnight, first.room, first.start + first.length - midnight)
+  (upcoming, if left.size > 1 { Reading { ..reading, told: first.start } } else { none })
+}
+
+fn full_words(answer: Answer?) -> Text {
+  transcript(sentences.say(answer else return "", :full, has_half: true))
+}
+
+fn Model.parts(self, who: Who, reading: Reading? = none) -> List<Text> {
+  (answer, left) = @part(who, reading)
+  if left is none { [full_words(answer)] } else { [full_words(answer)] + @parts(who, left) }
+}
+
+// Sends again every marker that the server has given, however stale, and begins a new reading.
+fn Model.expect_same_parts(edit self, who: Who) {
+  for (owner, marker, reading) in copy @markers + [(who, 0, none)] {
+    if owner != who { continue }
+    (answer, left) = @part(who, reading)
+    (words, next) = hear_part(marker, u8(who))
+    expect words == full_words(answer) and (next == 0) == (left is none)
+    if next != 0 { @markers.push_unique((who, next, left)) }
+  }
+}
+
 fn Model.name_at(self, row: Row) -> Text { @visits.get(row)?.name() else "7 2027-03-01 09:00" }
 
 // Takes the step in the model and on the server, which have to reply alike.
@@ -898,7 +998,7 @@ fn Model.take_step(edit self, step: Step, room: Int) {
   }
 }
 
-fn Model.expect_same_as_server(self) {
+fn Model.expect_same_as_server(edit self) {
   set_clock("{clock_of(@now)}:00", date_of(@now))
   for who in 7..=8 {
     for day in 0..2 {
@@ -906,10 +1006,13 @@ fn Model.expect_same_as_server(self) {
     }
 
     for button in u8(1)..=3 {
-      words = transcript(sentences.say(@answer(who, button), :full, has_half: true))
+      words = full_words(@answer(who, button))
       expect hear(u8(who), button) == words
       expect from_desk("HEAR {who} {button}") == "OK {words}"
     }
+
+    expect_reading(@parts(who), u8(who))
+    @expect_same_parts(who)
   }
 }
 
@@ -963,5 +1066,41 @@ test "on a break, any speaker plays the first phrasing that it can" (
         expect_beep(button)
       }
     }
+  })
+}
+
+type ClipNumber = Int where 1 <= it <= 40
+
+test "in a reading, any speaker plays the first phrasing that it can, with the end if it can" (
+  space: SmallSpace,
+  missing: ClipNumber,
+  has_half: Bool,
+  quarters: Quarters,
+  length: Quarters,
+) {
+  with_server(() => {
+    visit = Visit { who: 7, start: 600 + 15 * quarters, length: 5 * length, room: 25 }
+    set_clock("10:00:00")
+    expect from_desk("BOOK {visit.details()}") == "OK"
+    installed = Clip.all.filter(it => it.number != missing and (has_half or it is not :half))
+    numbers = installed.map(it => "{it.number}").join(",")
+    registered = from_desk("SPEAKER 7 {space} {numbers}")
+
+    end = visit.start + visit.length
+    ends: List<Int?> = if end < 2880 { [end, none] } else { [none] }
+    parts = [
+      ends.map(it => Answer.summary(1, visit.start >= 1440, it)),
+      ends.map(it => Answer.upcoming(visit.start, 25, it)),
+    ].map(answers => {
+      phrasings = answers.flat_map(it => {
+        Style.all.map(style => sentences.say(it, style, installed.has(:half)))
+      })
+
+      fits = phrasings.first_where(it => it.size <= space and it.all(clip => installed.has(clip)))
+      if fits is some(sentence) { transcript(sentence) } else { Text("beep") }
+    })
+
+    expect_reading(parts)
+    expect registered == "OK partial" or (registered == "OK" and not parts.has("beep"))
   })
 }

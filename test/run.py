@@ -40,10 +40,20 @@ def from_desk(*commands):
             assert reply == "OK\n", (command, reply)
 
 
-def press(speaker, button, tag):
-    """Returns the clips to play."""
+def preview_reading():
+    """Returns the lines of HEAR for button 4."""
+    with socket.create_connection(ADDRESS, timeout=30) as connection:
+        replies = connection.makefile(encoding="utf-8")
+        connection.sendall(f"SIGNIN {TOKEN}\nHEAR {THERAPIST} 4\n".encode())
+        assert replies.readline() == "OK\n"
+        count = int(replies.readline().removeprefix("OK "))
+        return [replies.readline() for _ in range(count)]
+
+
+def press(speaker, button, tag, marker=b""):
+    """Returns the clips to play, after the next marker if this is button 4."""
     request = struct.pack(">cBHH", b"P", button, THERAPIST, tag)
-    speaker.sendto(request, ADDRESS)
+    speaker.sendto(request + marker, ADDRESS)
     reply = speaker.recv(512)
     assert reply[:7] == b"R" + request[1:] + b"\0", reply
     return list(reply[7:])
@@ -74,7 +84,26 @@ with running_server():
 with running_server() as server:
     for button in [1, 2, 3]:
         assert press(speaker, button, 1000 + button) == NO_APPOINTMENT
+
+    # Nearly a whole day is too many for a summary. None starts while this runs, even at midnight.
+    tomorrow = datetime.datetime.now(now.tzinfo).date() + datetime.timedelta(days=1)
+    clocks = [f"{minute // 60:02}:{minute % 60:02}" for minute in range(10, 1440)]
+    from_desk(*[f"BOOK {THERAPIST} {tomorrow} {clock} 1 999" for clock in clocks])
+
+    began = time.monotonic()
+    parts, marker = set(), bytes(8)
+    for tag in range(len(clocks)):
+        reply = bytes(press(speaker, 4, tag, marker))
+        marker = reply[:8]
+        parts.add(reply[8:])
+        assert bytes(ROOM_999) in reply[8:] and (marker == bytes(8)) == (tag == len(clocks) - 1)
+    lines = preview_reading()
+    assert len(parts) == len(set(lines)) == len(lines) == len(clocks)
+    reading = time.monotonic() - began
+    assert reading < 20, f"the longest reading and its HEAR took {reading:.1f} s"
+
     server.terminate()
     assert server.wait(10) == 0
 
 print(f"500 presses among junk took {elapsed:.2f} s")
+print(f"the longest reading and its HEAR took {reading:.2f} s")

@@ -3,9 +3,9 @@
 must only panic explicitly
 
 import ./buttons { late_minutes }
-import ./local_time { midnight_of, Minute, minutes_per_day }
+import ./local_time { midnight_of, Minute, minutes_per_day, start_of_day }
 import ./numbers { Sayable }
-import ./schedule { Appointment, Schedule, Therapist }
+import ./schedule { Appointment, is_in_order, Schedule, Therapist }
 import ./sentences { Answer }
 import ./times { Time }
 
@@ -36,27 +36,53 @@ pub fn place_of(marker: Marker) -> Place {
 
 // The part that a press with this marker gets.
 pub fn part(schedule: Schedule, therapist: Therapist, marker: Marker, now: Minute) -> Part {
+  spec button_two = buttons.answer(schedule, therapist, :room, now)
+  spec is_cut_short = may_be_late(schedule, therapist, now)
+  claim if is_cut_short { result == Part { answer: button_two } }
+  claim if not is_cut_short and marker != 0 {
+    is_part_at(result, place_of(marker), schedule, therapist, now)
+  }
+
+  // A reading is of today if any is still to start today, and otherwise of tomorrow. It begins with
+  // the appointment under way, if there is one.
+  spec today = start_of_day(now)
+  spec has_today = any it: Appointment { is_to_come(schedule, therapist, it, today, now) }
+  spec has_tomorrow = any it: Appointment { is_to_come(schedule, therapist, it, today + 1440, now) }
+  spec is_busy = any it: Appointment {
+    schedule.stands(therapist, it) and it.overlaps(now, now + 1)
+  }
+
+  claim if not is_cut_short and marker == 0 {
+    whole_day = Place { from: if has_today { today } else { today + 1440 }, has_summary: true }
+    if not has_today and not has_tomorrow {
+      result == Part { answer: button_two }
+    } else if is_busy {
+      result.answer == button_two and result.next != 0 and place_of(result.next) == whole_day
+    } else {
+      is_part_at(result, whole_day, schedule, therapist, now)
+    }
+  }
+
   appointments = schedule.during(therapist, now, midnight_of(now) + 2 * minutes_per_day)
-  current = appointments.first_where(it => it.start <= now)
-  if current is some(it) and now < it.start + late_minutes {
+  if appointments.any(it => it.start <= now < it.start + late_minutes) {
     return Part { answer: buttons.answer(schedule, therapist, :room, now) }
   }
 
-  coming = appointments.filter(it => it.start > now)
-  if marker != 0 { return part_at(place_of(marker), coming, now) }
-
-  first = coming.first()
+  if marker != 0 { return part_at(place_of(marker), schedule, therapist, now) }
+  first = appointments.first_where(it => it.start > now)
     else return Part { answer: buttons.answer(schedule, therapist, :room, now) }
+
   whole_day = Place { from: midnight_of(first.start), has_summary: true }
-  if current is none { return part_at(whole_day, coming, now) }
+  if appointments.all(it => it.start > now) { return part_at(whole_day, schedule, therapist, now) }
   Part { answer: buttons.answer(schedule, therapist, :room, now), next: whole_day.marker() }
 }
 
-// `coming` has the appointments that are still to start today or tomorrow, in order.
-fn part_at(place: Place, coming: [Appointment], now: Minute) -> Part {
+fn part_at(place: Place, schedule: Schedule, therapist: Therapist, now: Minute) -> Part {
+  claim is_part_at(result, place, schedule, therapist, now)
+
   today = midnight_of(now)
   day = midnight_of(place.from)
-  of_day = coming.filter(it => day <= it.start < day + minutes_per_day)
+  of_day = still_to_start(schedule, therapist, day, now)
   if place.has_summary and of_day.last() is some(last) and Sayable.of(of_day.size) is some(count) {
     return Part {
       answer: :summary(count, is_tomorrow: day > today, end: Time.of(last.end() - today)),
@@ -69,5 +95,91 @@ fn part_at(place: Place, coming: [Appointment], now: Minute) -> Part {
   Part {
     answer: :upcoming(told.start - today, told.room, end: Time.of(told.end() - today)),
     next: if is_last { 0 } else { Place { from: told.start + 1 }.marker() },
+  }
+}
+
+fn still_to_start(
+  schedule: Schedule,
+  therapist: Therapist,
+  day: Int,
+  now: Minute,
+) -> List<Appointment> {
+  claim lists_day(result, schedule, therapist, day, now)
+
+  today = midnight_of(now)
+  if not today <= day <= today + minutes_per_day { return [] }
+  from = max(day, now + 1)
+  schedule.during(therapist, from, day + minutes_per_day).filter(it => it.start >= from)
+}
+
+// Whether one of the therapist's appointments is under way, and in its first 15 minutes.
+pub spec fn may_be_late(schedule: Schedule, who: Therapist, now: Int) -> Bool {
+  any it: Appointment {
+    schedule.stands(who, it) and it.overlaps(now, now + 1) and now - it.start <= 14
+  }
+}
+
+// Whether this appointment is still to start on the day that begins at `day`, which is today or
+// tomorrow.
+pub spec fn is_to_come(
+  schedule: Schedule,
+  who: Therapist,
+  it: Appointment,
+  day: Int,
+  now: Int,
+) -> Bool {
+  schedule.stands(who, it)
+    and now < it.start
+    and day <= it.start < day + 24 * 60
+    and start_of_day(now) <= day <= start_of_day(now) + 24 * 60
+}
+
+// Whether the list has just that day's appointments that are still to start, each once, in order.
+pub spec fn lists_day(
+  list: [Appointment],
+  schedule: Schedule,
+  who: Therapist,
+  day: Int,
+  now: Int,
+) -> Bool {
+  is_in_order(list)
+    and every it: Appointment { list.has(it) == is_to_come(schedule, who, it, day, now) }
+}
+
+// Whether `end` is the appointment's, or none for one at or after the midnight that ends tomorrow.
+spec fn is_end_of(end: Int?, it: Appointment, now: Int) -> Bool {
+  exact = it.start + it.length - start_of_day(now)
+  if exact < 48 * 60 { end == exact } else { end is none }
+}
+
+// Whether this is the part that's due at this place in a reading.
+pub spec fn is_part_at(
+  part: Part,
+  place: Place,
+  schedule: Schedule,
+  who: Therapist,
+  now: Int,
+) -> Bool {
+  day = start_of_day(place.from)
+  any list: List<Appointment> {
+    lists_day(list, schedule, who, day, now)
+      and if place.has_summary and 1 <= list.size <= 999 {
+        part.answer is some(:summary(count, is_tomorrow, end))
+          and count == list.size
+          and is_tomorrow == (day != start_of_day(now))
+          and is_end_of(end, list[list.size - 1], now)
+          and part.next != 0
+          and place_of(part.next).from == day
+          and not place_of(part.next).has_summary
+      } else if list.first_where(it => it.start >= place.from) is some(told) {
+        part.answer is some(:upcoming(start, room, end))
+          and start_of_day(now) + start == told.start
+          and room == told.room
+          and is_end_of(end, told, now)
+          and (part.next == 0) == (told == list[list.size - 1])
+          and (part.next == 0 or place_of(part.next) == Place { from: told.start + 1 })
+      } else {
+        part.answer is none and part.next == 0
+      }
   }
 }

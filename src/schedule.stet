@@ -94,6 +94,13 @@ pub proof fn only_one_is_under_way(schedule: Schedule, who: Therapist, it: Appoi
   claim schedule.is_busy_with(who, it, now)
 }
 
+// Whether each starts after all those before it, so that none is there twice.
+pub spec fn is_in_order(appointments: [Appointment]) -> Bool {
+  every later in 0..appointments.size {
+    every earlier in 0..later { appointments[earlier].start < appointments[later].start }
+  }
+}
+
 // Returns the therapist's appointments that take up any minute in `from..to`, apart from
 // canceled ones. The earliest comes first.
 pub fn Schedule.during(self, therapist: Therapist, from: Int, to: Int) -> List<Appointment> {
@@ -101,6 +108,8 @@ pub fn Schedule.during(self, therapist: Therapist, from: Int, to: Int) -> List<A
   claim every it: Appointment {
     if @stands(therapist, it) and it.overlaps(from, to) { result.has(it) }
   }
+
+  claim is_in_order(result)
 
   rows = @bookings.all().after((therapist, from - max_length)).before((therapist, to)).to_list()
   prove every row in rows { @bookings.row(row.0) == some(row.1) }
@@ -110,6 +119,10 @@ pub fn Schedule.during(self, therapist: Therapist, from: Int, to: Int) -> List<A
     if from - max_length < start < to and @bookings.row((therapist, start)) is some(booking) {
       rows.has(((therapist, start), booking))
     }
+  }
+
+  prove every later in 0..rows.size {
+    every earlier in 0..later { rows[earlier].0.1 < rows[later].0.1 }
   }
 
   rows.filter_map((((_, start), booking)) => {

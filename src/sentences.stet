@@ -46,6 +46,20 @@ pub fn say(answer: Answer, style: Style, has_half: Bool) -> List<Clip> {
   claim hear(result) == meaning(answer)
   claim if style is :briefest { result.size <= 21 and only_essential(result, has_half) }
 
+  // This function is too large for `differ_only_by_half` to look inside, so it shows its pieces.
+  claim result == match answer {
+    :next(start, room) => say_next(start, room, style, has_half)
+    :go_to(start, room) => say_go_to(start, room, style, has_half)
+    :rest(wait, start, room) =>
+      say_rest(wait, style, has_half) + say_next(start, room, style, has_half)
+    :busy(end, room) => say_busy(end, room, style, has_half)
+    :free => [Clip.no_appointment]
+    :summary(count, is_tomorrow, end) =>
+      say_count(count, is_tomorrow, style) + say_end(end, style, has_half)
+    :upcoming(start, room, end) =>
+      say_upcoming(start, room, style, has_half) + say_end(end, style, has_half)
+  }
+
   match answer {
     :next(start, room) => say_next(start, room, style, has_half)
     :go_to(start, room) => say_go_to(start, room, style, has_half)
@@ -86,6 +100,11 @@ pub proof fn differ_only_by_half(answer: Answer, style: Style) {
   if answer is :rest(wait, _, _) { times.wait_differs_only_by_half(wait, style) }
   if answer is :next(time, _) | :go_to(time, _) | :rest(_, time, _) | :busy(time, _) {
     times.time_differs_only_by_half(time, style)
+  }
+
+  if answer is :upcoming(start, _, _) { times.time_differs_only_by_half(start, style) }
+  if answer is :summary(_, _, some(end)) | :upcoming(_, _, some(end)) {
+    times.time_differs_only_by_half(end, style)
   }
 }
 
@@ -184,7 +203,13 @@ fn say_count(count: Sayable, is_tomorrow: Bool, style: Style) -> List<Clip> {
   if is_tomorrow { clips.push(:tomorrow) }
   if style is :full { clips.push(:you) }
   clips.push(:remaining)
-  clips += numbers.say(count, style.numbers)
+  prove listen(Ear {}, clips) == Ear { heard: Heard { is_tomorrow }, lead: :remaining }
+  number = numbers.say(count, style.numbers)
+  prove hearing.only_details(number) and number.last() != :more and not number.is_empty()
+  clips += number
+  prove listen(Ear {}, clips)
+    == Ear { heard: Heard { is_tomorrow }, lead: :remaining, details: number }
+  prove hear(clips) == Heard { count, is_tomorrow }
   clips.push(:appointment)
   clips
 }
@@ -195,8 +220,11 @@ fn say_upcoming(start: Time, room: Room, style: Style, has_half: Bool) -> List<C
 
   var clips: List<Clip> = [:appointment]
   if style is not :briefest { clips.push(:at_time) }
+  prove listen(Ear {}, clips) == Ear { lead: clips.last() }
   clips += times.say_time(start, style, has_half)
+  prove hear(clips) == Heard { start }
   if style is :full { clips.push(:in_place) }
+  prove hear(clips) == Heard { start }
   clips + say_room(room, style)
 }
 

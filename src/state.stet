@@ -6,7 +6,7 @@ import ./changes { Change }
 import ./clips { Clip }
 import ./hearing { hear, Heard }
 import ./local_time { Minute, start_of_day }
-import ./readings { Marker }
+import ./readings { lists_day, Marker, may_be_late }
 import ./refusal { Refusal }
 import ./schedule { Appointment, Schedule, Therapist }
 import ./sentences { Answer, meaning }
@@ -204,9 +204,23 @@ pub fn State.reply(self, therapist: Therapist, button: Button, now: Minute) -> R
 }
 
 fn reply_with(answer: Answer, speaker: Speaker) -> Reply {
+  // Something is left out only if no phrasing with it suits, and only these things ever are.
+  spec briefer = match answer {
+    :rest(_, start, room) => Answer.next(start, room)
+    :summary(count, is_tomorrow, _) => :summary(count, is_tomorrow, none)
+    :upcoming(start, room, _) => :upcoming(start, room, none)
+    else => answer
+  }
+
+  claim if (speaker.phrase(answer) else speaker.phrase(briefer)) is some(sentence) {
+    result == :say(sentence)
+  } else {
+    result is :cannot_say
+  }
+
   if speaker.phrase(answer) is some(sentence) { return :say(sentence) }
-  briefer = answer.abridged() else return :cannot_say
-  :say(speaker.phrase(briefer) else return :cannot_say)
+  abridged = answer.abridged() else return :cannot_say
+  :say(speaker.phrase(abridged) else return :cannot_say)
 }
 
 // During a break, my speaker never beeps at the break button when it could tell me of my next
@@ -225,7 +239,64 @@ pub proof fn break_button_says_no_less(state: State, therapist: Therapist, now: 
 // The reply to one press of button 4, and the marker that asks for the part after it.
 pub data Turn { reply: Reply, next: Marker = 0 }
 
+// Whether a listener hears the appointment's exact end, or no end.
+spec fn has_no_wrong_end(heard: Heard, appointment: Appointment, now: Int) -> Bool {
+  heard.end is none or heard.end == appointment.start + appointment.length - start_of_day(now)
+}
+
+// Whether what a listener hears in a reading is so.
+spec fn is_true_part(heard: Heard, schedule: Schedule, who: Therapist, now: Int) -> Bool {
+  today = start_of_day(now)
+  if heard == Heard { is_free: true } {
+    every it: Appointment {
+      if schedule.stands(who, it) { not it.overlaps(now, today + 48 * 60) }
+    }
+  } else if heard.count is some(count) {
+    heard == Heard { count, is_tomorrow: heard.is_tomorrow, end: heard.end }
+      and any list: List<Appointment> {
+        lists_day(list, schedule, who, if heard.is_tomorrow { today + 24 * 60 } else { today }, now)
+          and 1 <= count == list.size
+          and has_no_wrong_end(heard, list[count - 1], now)
+      }
+  } else {
+    any it: Appointment {
+      schedule.stands(who, it)
+        and has_no_wrong_end(heard, it, now)
+        and is_true_of(if heard.is_busy { heard } else { Heard { ..heard, end: none } }, it, now)
+    }
+  }
+}
+
 pub fn State.turn(self, therapist: Therapist, marker: Marker, now: Minute) -> Turn {
+  claim if result.reply is :say(sentence) {
+    @speakers.row(therapist) is some(owned) and owned.suits(sentence)
+  }
+
+  // Whatever the marker is, all that I hear is true. This doesn't rest on `meaning`, or on which
+  // part is due.
+  claim if result.reply is :say(sentence) and not sentence.is_empty() {
+    is_true_part(hear(sentence), @schedule, therapist, now)
+  }
+
+  // In an appointment's first 15 minutes, I get what button 2 gets, and the reading ends.
+  claim if may_be_late(@schedule, therapist, now) {
+    result == Turn { reply: @reply(therapist, :room, now) }
+  }
+
+  claim if @speakers.row(therapist) is some(owned) and owned.is_complete() {
+    result.reply is :say(_)
+  }
+
+  // It's the part that's due, and a beep doesn't change where the reading goes on.
+  claim if @speakers.row(therapist) is some(owned) {
+    due = readings.part(@schedule, therapist, marker, now)
+    result.next == due.next
+      and result.reply
+        == if due.answer is some(answer) { reply_with(answer, owned) } else { :say([]) }
+  } else {
+    result == Turn { reply: :no_speaker, next: 0 }
+  }
+
   speaker = @speakers.get(therapist) else return Turn { reply: :no_speaker }
   part = readings.part(@schedule, therapist, marker, now)
   answer = part.answer else return Turn { reply: :say([]) }

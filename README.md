@@ -1,6 +1,6 @@
 # Talking Schedule Button
 
-Blind therapists at a massage cooperative press a button on a pocket speaker, and hear their next appointment, their room or what's left of their break, in Vietnamese. This server answers each press over UDP with the numbers of the recorded clips to play. The front desk keeps the schedule over TCP.
+Blind therapists at a massage cooperative press a button on a pocket speaker, and hear their next appointment, their room, what's left of their break or their whole day, in Vietnamese. This server answers each press over UDP with the numbers of the recorded clips to play. The front desk keeps the schedule over TCP.
 
 A speaker gets the fullest of three phrasings that it has the clips and the space for:
 
@@ -34,16 +34,18 @@ Nothing is encrypted and presses aren't signed, so keep both ports on the cooper
 That clock is trusted, since the server can't tell a wrong one from a quiet week. The machine has to keep or fetch the right time through a power failure, or therapists may hear wrongly that they have no more appointments.
 
 ## The speaker's protocol
-A press is six bytes, and any other datagram is ignored. Numbers are big-endian.
+A press of buttons 1 to 3 is six bytes, and one of button 4 is 14. Any other datagram is ignored. Numbers are big-endian.
 
 | Bytes | Press | Reply |
 |-|-|-|
 | 0 | `P` | `R` |
-| 1 | the button: 1 next appointment, 2 room, 3 break | the same |
+| 1 | the button: 1 next appointment, 2 room, 3 break, 4 whole day | the same |
 | 2–3 | the owner's number, from 1 | the same |
 | 4–5 | a tag, which is new for each press | the same |
 | 6 | | 0 play the clips, 1 no phrasing suits this speaker, 2 no such speaker |
 | 7 on | | one byte for each clip, only after status 0 |
+
+Button 4 adds an eight-byte marker. It's bytes 6–13 of the press, and all zeros to begin. The reply has the next marker in bytes 7–14, and then any clips.
 
 src/clips.stet lists the 42 clips to record. A speaker should play only the reply to its latest tag, and press again with a new tag if none comes in a second, so that it never plays a stale one. After status 1 or 2, or several tries, it should beep, which means "ask the desk".
 
@@ -59,6 +61,20 @@ An appointment is under way from its start until it ends or is canceled. During 
 
 This rule has a limit, since a press can't show whether the therapist has reached the room. One who is 15 or more minutes late, and has a later appointment today or tomorrow, hears only of the later one from button 1, though a customer may still be waiting. The same goes for a walk-in that's booked with a start 15 or more minutes ago. Buttons 2 and 3 still tell of the one under way.
 
+### Reading the whole day
+Button 4 reads the day in parts, one for each reply. The speaker plays a part, or beeps after status 1, and sends the reply's marker back under a new tag. The marker is zeros after the last part, and with status 2. The parts are:
+1. If an appointment is under way, what button 2 says.
+2. How many are still to start on the day being read, and when the last ends, unless there are over 999: *bạn còn ba hẹn đến sáu giờ ba mươi phút tối nay*. Tomorrow's summary begins with *mai*.
+3. Each of those, earliest first: *hẹn lúc chín giờ sáng nay ở phòng ba đến mười giờ sáng nay*.
+
+The day being read is today if any is still to start today, and otherwise tomorrow. If none starts by the end of tomorrow, the only part is what button 2 says. In an appointment's first 15 minutes (0 to 14), every press of button 4 gets what button 2 says, and ends the reading.
+
+A summary or an appointment leaves out *đến* and the end if no phrasing with them suits the speaker, or if the end is at or after the midnight that ends tomorrow. If it still doesn't suit, it gets status 1, and the reading goes on.
+
+The marker holds the reading's day and place, so a press can be repeated, even after a restart. Each part comes from the schedule and the clock as they are at its press, and a reading keeps to its day across midnight. If nothing of that day is left to tell, the reply is status 0, with no clips and a marker of zeros.
+
+A reading has a limit, since it never goes back. An appointment that's booked or moved in mid-reading is told only if it starts on the day being read, after the last one told. Otherwise it waits for the next reading.
+
 ## The desk's protocol
 A command is one line, and the reply is `OK` or `ERR` and a word. Dates and times are written `2027-03-01 14:30`. Several lines may be sent at once, and each is answered as soon as it's done. Stay connected until the last reply, since once a reply can't be delivered, the lines after it aren't run.
 
@@ -70,7 +86,7 @@ A command is one line, and the reply is `OK` or `ERR` and a word. Dates and time
 | `MOVE who date time who date time minutes room` | Cancels the first and books the second, or does neither. |
 | `LIST who date` | Replies `OK n`, and then n lines such as `14:30 60 25 booked`. |
 | `SPEAKER who space clips` | Sets how many clips their speaker can queue (1–255), and which it has, as in `0-19,21-41`. `OK partial` warns that it may be unable to say some answers: it has space for fewer than 21, or lacks a clip that the briefest phrasing needs. *Rưỡi* isn't one. |
-| `HEAR who button` | Shows the words that a press would play now, or `ERR cannot_say` or `ERR no_speaker`. |
+| `HEAR who button` | Shows the words that a press would play now, or `ERR cannot_say` or `ERR no_speaker`. For button 4, it replies `OK n`, and then n lines: each part's words, or `beep`. |
 
 CANCEL and MOVE get `ERR past`, and change nothing, if the appointment that they name ended at or before the midnight that began today. One that ended later can still be canceled or moved, so the desk can mark today's no-shows. `ERR missing` and `ERR canceled` come before that, and an overlap at a move's new time comes after it.
 
@@ -82,18 +98,23 @@ After `ERR down` or no reply, a change may have been saved, or may still be on i
 These hold for every schedule and minute, given that the library's store and its check of a token work as they say.
 
 **What a therapist hears.** src/hearing.stet says what a listener understands. It hears "một trăm hai" as 120, takes each part of the day only with its own hours, and tells a start ("lúc") from an end ("đến"). It passes over words that carry no fact, such as "mời bạn".
-- In every phrasing, a listener hears the exact time, day and room, and whether that time is a start or an end. A break's length is exact too, if it's said. Every number follows the rules for *linh*, *mốt*, *tư* and *lăm*.
-- What's announced is that therapist's own appointment, and isn't canceled. The one announced as next is the earliest that's still to start.
+- In every phrasing, a listener hears the exact time, day and room, and whether that time is a start or an end. A break's length is exact too, if it's said, and so are a summary's count and day. Every number follows the rules for *linh*, *mốt*, *tư* and *lăm*.
+- What's announced is that therapist's own appointment, and isn't canceled. The one that buttons 1 to 3 announce as next is the earliest that's still to start.
 - Nobody is told that they're free while an appointment is under way, or is still to start today or tomorrow. During an appointment, the room and break buttons tell of it.
 - Less than 15 minutes into an appointment, every sentence gives its room, and its start or its end. Button 1 follows the table above. Both rest on there being no overlaps, which is proved below.
 
+**A reading.**
+- Whatever marker is sent, every count, start, end and room that's heard is exact at that press, and is of the therapist's own appointments that aren't canceled.
+- Each press gets the part that's described above for its marker. In an appointment's first 15 minutes, that's button 2's reply, with a marker of zeros. The reply depends only on the marker, the schedule, the speaker and the minute.
+- In a reading that's heard to its end, each of that day's appointments that stood throughout and hasn't started is told or beeped for exactly once, in order, whatever the desk does meanwhile. That supposes that no press comes in an appointment's first 15 minutes, and that the clock isn't set back.
+
 **What a speaker is sent.**
-- A reply has only clips that the desk registered for that speaker, and no more than its space. It has the fullest phrasing that fits.
+- A reply has only clips that the desk registered for that speaker, and no more than its space. It has the fullest phrasing that fits. In a reading, that's the fullest with the end, and only failing that the fullest without it.
 - During a break, button 3 gives the break's length if any phrasing with it fits. Otherwise its reply is the same as button 1's, so it beeps only if button 1 would. That isn't so during an appointment.
-- Saying *ba mươi* for *rưỡi*, or leaving out a break's length, only ever replaces a beep. A sentence that would be played without them still is.
-- A speaker with space for 21 clips, and the 34 clips that the briefest style needs, has a phrasing for every answer.
+- Saying *ba mươi* for *rưỡi*, or leaving out a break's length, only ever replaces a beep. A sentence that would be played without them still is, except that in a reading, *ba mươi* may also save an end.
+- A speaker with space for 21 clips, and the 34 clips that the briefest style needs, has a phrasing for every answer and every part of a reading.
 - A datagram is taken as a press exactly when it's laid out as above. A press that's answered gets one reply, addressed to its sender, from the saved schedule and the clock as they are then.
-- The reply repeats the press's button, owner and tag. Its status is 2 exactly when the owner has no speaker, and 1 exactly when no phrasing fits.
+- The reply repeats the press's button, owner and tag. Its status is 2 exactly when the owner has no speaker, and 1 exactly when no phrasing fits. For button 4, it carries the next marker.
 
 **What the desk changes.**
 - No change to the saved schedule gives a therapist two appointments at once, and a new schedule has none. A command that's added later has to prove that too. Nothing checks a folder of data that some other program wrote.
@@ -104,13 +125,13 @@ These hold for every schedule and minute, given that the library's store and its
 
 ## What's only tested
 - That the store keeps what it has confirmed through a crash or a power failure, and discards all of a refused move, even with speakers and other desks at work.
-- The rest of the wording, such as how thirty minutes are said without *rưỡi*, and which words go with which clip. No native speaker has checked those, or the listener.
+- The rest of the wording, such as how thirty minutes are said without *rưỡi* and the *hẹn* after a count, and which words go with which clip. No native speaker has checked those, or the listener.
 - That each datagram's bytes get from the socket to the code that reads and answers it, and that junk doesn't hold up a press. A flood that's faster than the server can read still loses presses.
 - That the desk's replies aren't held back, and that repeating an unconfirmed change settles it.
 - That a change is given the right time of day, by which it judges what's past or over 90 days old.
 - LIST and HEAR, that a right token and a well-formed SPEAKER are accepted, and when `OK partial` is sent.
 
-src/main.tests also compares the whole server with a plain list of appointments, on generated commands, presses and power failures.
+src/main.tests also compares the whole server with a plain list of appointments, on generated commands, presses, stale markers and power failures.
 
 ## The code
-A press goes from presses.stet (the socket) and datagrams.stet to state.stet. There buttons.stet finds the answer in schedule.stet, and speakers.stet chooses among the phrasings of sentences.stet, which are built from times.stet and numbers.stet. The desk's lines go through desk.stet and commands.stet, and state.stet applies the changes of changes.stet.
+A press goes from presses.stet (the socket) and datagrams.stet to state.stet. There buttons.stet, or readings.stet for button 4, finds the answer in schedule.stet, and speakers.stet chooses among the phrasings of sentences.stet, which are built from times.stet and numbers.stet. The desk's lines go through desk.stet and commands.stet, and state.stet applies the changes of changes.stet. whole_reading.stet has only proofs.

@@ -39,7 +39,7 @@ pub proof fn tells_in_order(steps: [Step], who: Therapist, earlier: Size, later:
 
   if earlier < later - 1 { tells_in_order(steps, who, earlier, later - 1) }
   never_goes_back(steps[later - 1], who)
-  never_goes_back(steps[later], who)
+  never_goes_back(steps[later], who)  // What's told isn't behind the marker that asked for it.
 }
 
 // Whether a reading that has got to this marker is past its summary, and past this minute.

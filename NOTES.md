@@ -1,7 +1,7 @@
 # Notes
 
 ## Open questions about the spec
-None.
+- Should OFF reach back before today? Its ticket cancels appointments that are over "like the rest", but doesn't name rule 12, so that rule is kept. An OFF that would cancel one that ended before today gets `ERR past`, as CANCEL does, and cancels nothing. It doesn't skip those and cancel the rest, since OFF is all or nothing, and `OK 0` for a mistyped date would tell the desk that there's nobody to phone.
 
 ## Rules that must always hold
 1. My speaker is never asked to play a clip that it doesn't have, or more clips than it can hold.
@@ -19,6 +19,8 @@ None.
 13. In a reading heard to its end, each of that day's appointments that stood throughout and hasn't started is told exactly once, in order, or beeped for. Only an appointment's first 15 minutes cut that short.
 14. A repeated press of button 4 gets the same part, also after a restart, while the schedule, speaker and minute are unchanged.
 15. A speaker that isn't partial never beeps.
+16. OFF is all or nothing, even through a power failure, and a refused one changes nothing.
+17. OFF's reply lists exactly what it canceled. It touches no other therapist, and no appointment that starts earlier or on another date.
 
 ## Other rules
 - Decided: the cooperative's number words are the standard ones: *mười lăm*, *hai mươi mốt*, *hai mươi tư*, *hai mươi lăm*, *một trăm linh năm*.

@@ -223,3 +223,17 @@ pub fn Schedule.cancel(edit self, therapist: Therapist, start: Minute, now: Minu
   if booking.at(start).end() <= midnight { fail Refusal.past }
   @bookings.put((therapist, start), Booking { ..booking, is_canceled: true })
 }
+
+// Cancels the therapist's appointments that start at `from` or later that day, and returns them,
+// earliest first. It's refused if one of them ended before today.
+pub fn Schedule.cancel_rest_of_day(
+  edit self,
+  therapist: Therapist,
+  from: Minute,
+  now: Minute,
+) -> List<Appointment> {
+  day_end = midnight_of(from) + minutes_per_day
+  due = @during(therapist, from, day_end).filter(it => it.start >= from)
+  for it in due { @cancel(therapist, it.start, now) }
+  due
+}

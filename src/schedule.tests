@@ -50,6 +50,44 @@ test "an appointment can be canceled until the end of the day that it ends on" {
   expect schedule.cancel(7, start, too_late) fails :canceled
 }
 
+test "the rest of a day runs from the given minute to midnight, and goes by starts alone" {
+  var schedule = Schedule()
+  for start in [1410, 1470, 1600, 2879, 2939] {
+    for therapist in [6, 7, 8] { schedule.book(therapist, hour_at(start), 0) }
+  }
+
+  cases: List<(Minute, List<Minute>)> = [
+    (1439, []),
+    (1440, [1470, 1600, 2879]),
+    (1600, [1600, 2879]),
+    (1601, [2879]),
+    (2879, [2879]),
+    (2880, [2939]),
+  ]
+  (from, starts) = each(cases)
+  before = schedule.during(7, 0, 4320)
+  expect schedule.cancel_rest_of_day(7, from, 0) == starts.map(hour_at)
+  expect schedule.during(7, 0, 4320) == before.filter(it => not starts.has(it.start))
+  expect schedule.during(each(6, 8), 0, 4320) == before
+  expect schedule.cancel_rest_of_day(7, from, 0).is_empty()
+}
+
+test "the rest of a day leaves out an appointment that starts at the next midnight" {
+  var schedule = Schedule()
+  schedule.book(7, hour_at(1440), 0)
+  expect schedule.cancel_rest_of_day(7, each(0, 1439), 0).is_empty()
+  expect schedule.cancel_rest_of_day(7, 1440, 0) == [hour_at(1440)]
+}
+
+test "the rest of a day is refused only if an appointment in it ended before today" {
+  var schedule = Schedule()
+  for start in [600, 1410] { schedule.book(7, hour_at(start), 0) }
+  expect schedule.cancel_rest_of_day(7, each(0, 600), 1440) fails :past
+  expect schedule.during(7, 0, 1440) == [hour_at(600), hour_at(1410)]
+  expect schedule.cancel_rest_of_day(7, 601, 2879) == [hour_at(1410)]
+  expect schedule.cancel_rest_of_day(7, 601, 2880).is_empty()
+}
+
 test "a day's list runs from midnight to midnight" {
   var schedule = Schedule()
   for start in [2880, 2879, 1440, 1439] {

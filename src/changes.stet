@@ -1,11 +1,12 @@
 // The changes that the desk can ask for.
-import ./local_time { Minute }
+import ./local_time { Minute, start_of_day }
 import ./schedule { Appointment, Therapist }
 import ./speakers { Speaker }
 
 pub type Change =
   | book(Therapist, Appointment)
   | cancel(Therapist, start: Minute)
+  | off(Therapist, from: Minute)
   | move(from: Therapist, start: Minute, to: Therapist, Appointment)
   | set_speaker(Therapist, Speaker)
 
@@ -16,5 +17,9 @@ pub spec fn Change.books(self, therapist: Therapist, appointment: Appointment) -
 
 // Whether this asks for the therapist's appointment at `start` to be canceled.
 pub spec fn Change.cancels(self, therapist: Therapist, start: Minute) -> Bool {
-  self is :cancel(who, at) | :move(who, at, _, _) and who == therapist and at == start
+  match self {
+    :cancel(who, at) | :move(who, at, _, _) => who == therapist and at == start
+    :off(who, from) => who == therapist and from <= start < start_of_day(from) + 24 * 60
+    :book(_, _) | :set_speaker(_, _) => false
+  }
 }

@@ -20,6 +20,7 @@ pub spec fn asks_for(words: [[u8]], change: Change) -> Bool {
     :book(who, it) => words.size == 6 and words[0] == "BOOK" and describes(words[1..], who, it)
     :cancel(who, start) =>
       words.size == 4 and words[0] == "CANCEL" and names(words[1..], who, start)
+    :off(who, from) => words.size == 4 and words[0] == "OFF" and names(words[1..], who, from)
     :move(from, start, to, it) => words.size == 9
       and words[0] == "MOVE"
       and names(words[1..4], from, start)
@@ -61,7 +62,7 @@ spec fn covers(range: [u8], number: u8) -> Bool {
 pub fn parse(line: [u8]) -> Command fails Refusal {
   claim if succeeds and result is :change(change) { asks_for(line.word_list(), change) }
 
-  // A well-formed BOOK, CANCEL or MOVE is always understood.
+  // A well-formed BOOK, CANCEL, OFF or MOVE is always understood.
   claim every change: Change {
     if line.utf8() is not none
         and change is not :set_speaker(_, _)
@@ -90,6 +91,7 @@ fn parse_change(words: [Str]) -> Change fails Refusal {
       :book(parse_therapist(who), parse_appointment(date, clock, length, room))
     }
     ["CANCEL", who, date, clock] => :cancel(parse_therapist(who), parse_start(date, clock))
+    ["OFF", who, date, clock] => :off(parse_therapist(who), parse_start(date, clock))
     ["MOVE", old_who, old_date, old_clock, who, date, clock, length, room] => :move(
       parse_therapist(old_who),
       parse_start(old_date, old_clock),

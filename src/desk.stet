@@ -91,11 +91,11 @@ fn run(command: Command) -> Text {
 
   match command {
     :change(change) => {
-      save(change)
-      if change is :set_speaker(_, speaker) and not speaker.is_complete() {
-        "OK partial"
-      } else {
-        "OK"
+      canceled = save(change)
+      match change {
+        :off(_, _) => listing(canceled.map(it => Listed { appointment: it, is_canceled: true }))
+        :set_speaker(_, speaker) if not speaker.is_complete() => "OK partial"
+        else => "OK"
       }
     }
     :list(therapist, midnight) => listing(database.state().schedule.list_day(therapist, midnight))
@@ -140,8 +140,8 @@ fn listing(day: [Listed]) -> Text {
   reply
 }
 
-// Returns once the change is on disk. Nothing is kept of one that's refused.
-fn save(change: Change) {
+// Returns what an OFF canceled, once the change is on disk. Nothing is kept of one that's refused.
+fn save(change: Change) -> List<Appointment> {
   claim before State.apply(_, applied, _) { identical(applied, change) }
   claim if succeeds {
     saved_state.Database.change returned _ and State.apply returned _

@@ -705,6 +705,123 @@ test "speakers that read the day during a move hear the old time or the new, onc
   })
 }
 
+// It's 08:00. Therapist 7 has four appointments today, the last of which runs past midnight, and
+// one tomorrow. Therapist 8 has one today, and no speaker.
+fn book_sick_day() {
+  book_whole_day(space: 30)
+  expect from_desk("BOOK 7 2027-03-01 23:30 60 6") == "OK"
+  expect from_desk("BOOK 8 2027-03-01 14:30 60 25") == "OK"
+}
+
+const sick_day = ["09:00 60 3", "14:30 60 25", "17:00 90 4", "23:30 60 6"]
+
+fn lines_of(booked: [Str] = [], canceled: [Str] = []) -> Text {
+  lines = booked.map(it => "\n{it} booked") + canceled.map(it => "\n{it} canceled")
+  "OK {lines.size}{lines.join("")}"
+}
+
+test "OFF cancels a therapist's whole day, lists it, and touches nobody else's" {
+  with_server(() => {
+    book_sick_day()
+    all_four = """
+      OK 4
+      09:00 60 3 canceled
+      14:30 60 25 canceled
+      17:00 90 4 canceled
+      23:30 60 6 canceled
+      """
+    expect from_desk("OFF 7 2027-03-01 00:00") == all_four
+    expect from_desk("LIST 7 2027-03-01") == all_four
+    power_loss()
+    start([])
+    expect from_desk("LIST 7 2027-03-01") == all_four
+    expect from_desk("LIST 8 2027-03-01") == "OK 1\n14:30 60 25 booked"
+    expect_words(1, "lịch hẹn tiếp theo của bạn là lúc tám giờ sáng mai ở phòng mười một")
+  })
+}
+
+test "OFF cancels what starts at its time or after, and keeps what began earlier" {
+  with_server(() => {
+    book_sick_day()
+    (clock, kept) = each(("14:30", 1), ("14:31", 2))
+    expect from_desk("OFF 7 2027-03-01 {clock}") == lines_of(canceled: sick_day[kept..])
+    expect from_desk("LIST 7 2027-03-01") == lines_of(sick_day[..kept], sick_day[kept..])
+  })
+}
+
+test "OFF lists only what it canceled itself, and needs no speaker" {
+  with_server(() => {
+    book_sick_day()
+    expect from_desk("CANCEL 7 2027-03-01 17:00") == "OK"
+    expect from_desk("OFF 7 2027-03-01 12:00") == "OK 2\n14:30 60 25 canceled\n23:30 60 6 canceled"
+    expect from_desk("OFF 7 2027-03-01 12:00") == "OK 0"
+    expect from_desk("OFF 9 2027-03-01 00:00") == "OK 0"
+    expect from_desk("OFF 8 2027-03-01 00:00") == "OK 1\n14:30 60 25 canceled"
+  })
+}
+
+test "a late OFF cancels what's over or under way, unless it began before the time given" {
+  with_server(() => {
+    book_sick_day()
+    set_clock("15:00:00")
+    (clock, kept, words) = each(
+      ("09:00", 0, "mời bạn đến phòng mười một lúc tám giờ sáng mai"),
+      ("15:00", 2, "bạn đang có hẹn ở phòng hai mươi lăm đến ba giờ ba mươi phút chiều nay"),
+    )
+    expect from_desk("OFF 7 2027-03-01 {clock}") == lines_of(canceled: sick_day[kept..])
+    expect_words(2, words)
+  })
+}
+
+test "OFF keeps an appointment that runs into its date, and doesn't block the day" {
+  with_server(() => {
+    book_sick_day()
+    expect from_desk("OFF 7 2027-03-02 00:00") == "OK 1\n08:00 60 11 canceled"
+    expect from_desk("LIST 7 2027-03-01") == lines_of(booked: sick_day)
+    expect from_desk("BOOK 7 2027-03-02 08:00 30 2") == "OK"
+  })
+}
+
+test "a reading ends in silence after OFF, and the next one has what's left" {
+  with_server(() => {
+    book_sick_day()
+    (words, marker) = hear_part(hear_part(0).1)
+    expect words == "hẹn lúc chín giờ sáng nay ở phòng ba đến mười giờ sáng nay"
+    expect from_desk("OFF 7 2027-03-01 12:00") == lines_of(canceled: sick_day[1..])
+    expect hear_part(marker) == ("", 0)
+    expect_reading(["bạn còn một hẹn đến mười giờ sáng nay", words])
+  })
+}
+
+test "an OFF that's mistyped, or from a stranger, cancels nothing" {
+  with_server(() => {
+    book_sick_day()
+    for details in ["0 2027-03-01 09:00", "7 2027-04-31 09:00", "7 2027-03-01 24:00"] {
+      expect from_desk("OFF {details}") == "ERR invalid"
+    }
+
+    expect send("lost", "SIGNIN {token}") == "OK"
+    reply = write_bytes("lost", "OFF 7 2027-03-01\n", 1s)
+    expect reply.bytes() == "ERR unknown\n"
+    expect reply.is_closed()
+    expect send("stranger", "OFF 7 2027-03-01 00:00") == "ERR denied"
+    expect from_desk("LIST 7 2027-03-01") == lines_of(booked: sick_day)
+  })
+}
+
+test "OFF is refused whole if it would cancel an appointment that ended before today" {
+  with_server(() => {
+    book_sick_day()
+    set_clock("00:00:00", "2027-03-02")
+    for clock in ["00:00", "17:00"] { expect from_desk("OFF 7 2027-03-01 {clock}") == "ERR past" }
+    expect from_desk("LIST 7 2027-03-01") == lines_of(booked: sick_day)
+
+    // An earlier date is no reason by itself.
+    expect from_desk("OFF 7 2027-03-01 17:01") == "OK 1\n23:30 60 6 canceled"
+    expect from_desk("OFF 7 2027-02-28 00:00") == "OK 0"
+  })
+}
+
 test "a made-up marker gets a true part or nothing" (made_up: u64, nudge: i16) {
   with_server(() => {
     book_whole_day()

@@ -40,8 +40,9 @@ pub proof fn new_state_has_no_overlaps() { claim State {}.schedule.has_no_overla
 
 pub const database = saved_state.Database<State>.new()
 
+// Returns what an OFF canceled, and nothing for any other change.
 // A refused move has made its cancellation. It's the store that discards a change that fails.
-pub fn State.apply(edit self, change: Change, now: Minute) {
+pub fn State.apply(edit self, change: Change, now: Minute) -> List<Appointment> {
   // What the change names is booked or canceled, and the rest of the last 90 days and of the future
   // stays as it was.
   claim every who: Therapist {
@@ -103,12 +104,15 @@ pub fn State.apply(edit self, change: Change, now: Minute) {
   match change {
     :book(therapist, appointment) => @schedule.book(therapist, appointment, now)
     :cancel(therapist, start) => @schedule.cancel(therapist, start, now)
+    :off(therapist, from) => return @schedule.cancel_rest_of_day(therapist, from, now)
     :move(from, start, to, appointment) => {
       @schedule.cancel(from, start, now)
       @schedule.book(to, appointment, now)
     }
     :set_speaker(therapist, speaker) => @speakers.put(therapist, speaker)
   }
+
+  []
 }
 
 pub type Reply = say(List<Clip>) | cannot_say | no_speaker

@@ -822,6 +822,86 @@ test "OFF is refused whole if it would cancel an appointment that ended before t
   })
 }
 
+// This runs many times, with a crash, a power loss or a bad disk at each write in turn.
+test "whatever fails, OFF cancels all or nothing, and a confirmed one is kept" {
+  with_server(() => {
+    book_sick_day()
+    reply = simulate(() => from_desk("OFF 7 2027-03-01 00:00"))
+
+    day = from_desk("LIST 7 2027-03-01")
+    was_saved = day == lines_of(canceled: sick_day)
+    was_dropped = day == lines_of(booked: sick_day)
+    expect if reply.starts_with("OK") {
+      was_saved and reply == day
+    } else {
+      was_saved or was_dropped
+    }
+  })
+}
+
+test "an OFF that wasn't confirmed is settled by sending it again, and LIST then shows it" {
+  with_server(() => {
+    book_sick_day()
+    off = "OFF 7 2027-03-01 00:00"
+    all_four = lines_of(canceled: sick_day)
+
+    // The first reply, and the reply to a repeat once the disk is well again.
+    cases: List<(scenarios.DiskFault, Text, Text)> = [
+      (:slow(60s), "", "OK 0"),
+      (:error, "ERR down", all_four),
+      (:full, "ERR down", all_four),
+    ]
+    (fault, first, settled) = each(cases)
+    set_disk_fault(fault)
+    expect from_desk(off) == first
+    expect from_desk("LIST 7 2027-03-01") == lines_of(booked: sick_day)
+    expect from_desk(off) == first  // It mustn't get `OK 0` while the first may still be lost.
+
+    set_disk_fault(:ok)
+    wait(1m)
+    expect from_desk(off) == settled
+    power_loss()
+    start([])
+    expect from_desk("LIST 7 2027-03-01") == all_four
+  })
+}
+
+test "when desks act at once, each cancellation is reported to just one of them" {
+  with_server(() => {
+    book_sick_day()
+    lines = ["OFF 7 2027-03-01 00:00", "OFF 7 2027-03-01 12:00", "CANCEL 7 2027-03-01 17:00"]
+    replies = simulate(only: [], () => tasks.map_index(3, i => from_desk(lines[i], "desk-{i}")))
+
+    var reported = replies[..2].flat_map(reply => reply.lines()[1..].map(line => Text(line)))
+    if replies[2] == "OK" {
+      reported.push("17:00 90 4 canceled")
+    } else {
+      expect replies[2] == "ERR canceled"
+    }
+
+    expect reported.sorted() == sick_day.map(it => "{it} canceled")
+    expect from_desk("LIST 7 2027-03-01") == lines_of(canceled: sick_day)
+  })
+}
+
+test "speakers that ask during an OFF hear the whole day or none of it" {
+  with_server(() => {
+    book_sick_day()
+    four_left = "bạn còn bốn hẹn đến không giờ ba mươi phút sáng mai"
+    expect hear_part(0).0 == four_left
+    (reply, heard) = simulate(
+      only: [],
+      () => tasks.all(
+        () => from_desk("OFF 7 2027-03-01 00:00"),
+        () => tasks.map_index(2, i => List.filled_by(3, _ => hear_part(0, 7, "speaker-{i}").0)),
+      ),
+    )
+    expect reply == lines_of(canceled: sick_day)
+    expect heard.flatten().all(words => words == four_left or words == one_tomorrow)
+    expect hear_part(0).0 == one_tomorrow
+  })
+}
+
 test "a made-up marker gets a true part or nothing" (made_up: u64, nudge: i16) {
   with_server(() => {
     book_whole_day()

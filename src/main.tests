@@ -1028,6 +1028,7 @@ data Visit { who: Who, start: Int, length: Int, room: Int, is_canceled: Bool = f
 type Step =
   | book(Who, Slot, Minutes)
   | cancel(Row)
+  | off(Who, Slot)
   | move(Row, Who, Slot, Minutes)
   | pass(Minutes)
   | lose_power
@@ -1071,6 +1072,17 @@ fn Model.cancel(edit self, name: Str) -> Text {
   if visit.start + visit.length <= @now / 1440 * 1440 { return "ERR past" }
   visit.is_canceled = true
   "OK"
+}
+
+fn Model.off(edit self, who: Who, from: Int) -> Text {
+  due = @standing(who).filter(it => it.start / 1440 == from / 1440 and it.start >= from)
+  if due.any(it => it.start + it.length <= @now / 1440 * 1440) { return "ERR past" }
+  for edit visit in @visits {
+    if due.has(visit) { visit.is_canceled = true }
+  }
+
+  lines = due.map(it => "\n{clock_of(it.start)} {it.length} {it.room} canceled")
+  "OK {due.size}{lines.join("")}"
 }
 
 fn Model.move(edit self, name: Str, visit: Visit) -> Text {
@@ -1182,6 +1194,10 @@ fn Model.take_step(edit self, step: Step, room: Int) {
       name = @name_at(row)
       expect from_desk("CANCEL {name}") == @cancel(name)
     }
+    :off(who, slot) => {
+      from = 23 * 60 + 30 + 10 * slot
+      expect from_desk("OFF {who} {date_of(from)} {clock_of(from)}") == @off(who, from)
+    }
     :move(row, who, slot, length) => {
       name = @name_at(row)
       visit = Visit { who, start: 23 * 60 + 30 + 10 * slot, length, room }
@@ -1233,6 +1249,11 @@ test "the desk and the buttons agree with a plain list of visits" (steps: Steps)
     model.now = max(model.now, 1440)
     model.expect_same_as_server()
     for row in 0..=3 { model.take_step(:cancel(row), room: 1) }
+    model.expect_same_as_server()
+    for who in 7..=8 {
+      for slot in 0..=5 { model.take_step(:off(who, slot), room: 1) }
+    }
+
     model.expect_same_as_server()
   })
 }

@@ -40,11 +40,11 @@ def from_desk(*commands):
             assert reply == "OK\n", (command, reply)
 
 
-def preview_reading():
-    """Returns the lines of HEAR for button 4."""
+def lines_from(command):
+    """Returns the n lines that follow a reply of `OK n`."""
     with socket.create_connection(ADDRESS, timeout=30) as connection:
         replies = connection.makefile(encoding="utf-8")
-        connection.sendall(f"SIGNIN {TOKEN}\nHEAR {THERAPIST} 4\n".encode())
+        connection.sendall(f"SIGNIN {TOKEN}\n{command}\n".encode())
         assert replies.readline() == "OK\n"
         count = int(replies.readline().removeprefix("OK "))
         return [replies.readline() for _ in range(count)]
@@ -80,14 +80,26 @@ with running_server():
 
     from_desk(*[f"CANCEL {THERAPIST} {start}" for start in starts])
 
+    # The largest OFF cancels one appointment for each minute of a day.
+    sick_day = now.date() + datetime.timedelta(days=7)
+    whole_day = [f"{minute // 60:02}:{minute % 60:02}" for minute in range(1440)]
+    all_canceled = [f"{clock} 1 999 canceled\n" for clock in whole_day]
+    from_desk(*[f"BOOK {THERAPIST} {sick_day} {clock} 1 999" for clock in whole_day])
+
+    began = time.monotonic()
+    assert lines_from(f"OFF {THERAPIST} {sick_day} 00:00") == all_canceled
+    off = time.monotonic() - began
+    assert off < 5, f"the largest OFF took {off:.1f} s"
+
 # That server was killed, and the next one has to know of every cancellation.
 with running_server() as server:
     for button in [1, 2, 3]:
         assert press(speaker, button, 1000 + button) == NO_APPOINTMENT
+    assert lines_from(f"LIST {THERAPIST} {sick_day}") == all_canceled
 
     # Nearly a whole day is too many for a summary. None starts while this runs, even at midnight.
     tomorrow = datetime.datetime.now(now.tzinfo).date() + datetime.timedelta(days=1)
-    clocks = [f"{minute // 60:02}:{minute % 60:02}" for minute in range(10, 1440)]
+    clocks = whole_day[10:]
     from_desk(*[f"BOOK {THERAPIST} {tomorrow} {clock} 1 999" for clock in clocks])
 
     began = time.monotonic()
@@ -97,7 +109,7 @@ with running_server() as server:
         marker = reply[:8]
         parts.add(reply[8:])
         assert bytes(ROOM_999) in reply[8:] and (marker == bytes(8)) == (tag == len(clocks) - 1)
-    lines = preview_reading()
+    lines = lines_from(f"HEAR {THERAPIST} 4")
     assert len(parts) == len(set(lines)) == len(lines) == len(clocks)
     reading = time.monotonic() - began
     assert reading < 20, f"the longest reading and its HEAR took {reading:.1f} s"
@@ -106,4 +118,5 @@ with running_server() as server:
     assert server.wait(10) == 0
 
 print(f"500 presses among junk took {elapsed:.2f} s")
+print(f"the largest OFF took {off:.3f} s")
 print(f"the longest reading and its HEAR took {reading:.2f} s")

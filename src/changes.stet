@@ -1,6 +1,6 @@
 // The changes that the desk can ask for.
-import ./local_time { Minute, start_of_day }
-import ./schedule { Appointment, Therapist }
+import ./local_time { Minute }
+import ./schedule { Appointment, is_in_rest_of_day, Therapist }
 import ./speakers { Speaker }
 
 pub type Change =
@@ -19,7 +19,7 @@ pub spec fn Change.books(self, therapist: Therapist, appointment: Appointment) -
 pub spec fn Change.cancels(self, therapist: Therapist, start: Minute) -> Bool {
   match self {
     :cancel(who, at) | :move(who, at, _, _) => who == therapist and at == start
-    :off(who, from) => who == therapist and from <= start < start_of_day(from) + 24 * 60
+    :off(who, from) => who == therapist and is_in_rest_of_day(start, from)
     :book(_, _) | :set_speaker(_, _) => false
   }
 }

@@ -89,6 +89,17 @@ fn run(command: Command) -> Text {
   claim before save(saved) { command is :change(asked) and identical(saved, asked) }
   claim if succeeds and command is :change(_) { save returned _ }
 
+  // The reply to OFF lists what was saved as canceled, and nothing else.
+  claim if succeeds and command is :change(:off(_, _)) {
+    last save returned canceled
+      and last listing(shown) returned reply
+      and result == reply
+      and shown.size == canceled.size
+      and every at in 0..shown.size {
+        shown[at].appointment == canceled[at] and shown[at].is_canceled
+      }
+  }
+
   match command {
     :change(change) => {
       canceled = save(change)
@@ -144,7 +155,8 @@ fn listing(day: [Listed]) -> Text {
 fn save(change: Change) -> List<Appointment> {
   claim before State.apply(_, applied, _) { identical(applied, change) }
   claim if succeeds {
-    saved_state.Database.change returned _ and State.apply returned _
+    saved_state.Database.change returned _
+      and any State.apply(_, _, _) returned canceled { identical(result, canceled) }
   }
 
   database.change(

@@ -224,6 +224,11 @@ pub fn Schedule.cancel(edit self, therapist: Therapist, start: Minute, now: Minu
   @bookings.put((therapist, start), Booking { ..booking, is_canceled: true })
 }
 
+// Whether `start` is at or after `from`, and on the same date.
+pub spec fn is_in_rest_of_day(start: Int, from: Int) -> Bool {
+  from <= start and start_of_day(start) == start_of_day(from)
+}
+
 // Cancels the therapist's appointments that start at `from` or later that day, and returns them,
 // earliest first. It's refused if one of them ended before today.
 pub fn Schedule.cancel_rest_of_day(
@@ -232,8 +237,52 @@ pub fn Schedule.cancel_rest_of_day(
   from: Minute,
   now: Minute,
 ) -> List<Appointment> {
+  claim if succeeds {
+    is_in_order(result) and every it: Appointment {
+      result.has(it) == ((old self).stands(therapist, it) and is_in_rest_of_day(it.start, from))
+    }
+  }
+
+  // Just those are canceled.
+  claim every who: Therapist {
+    every it: Appointment {
+      if succeeds {
+        is_canceled = who == therapist and result.has(it)
+        @stands(who, it) == ((old self).stands(who, it) and not is_canceled)
+      }
+    }
+  }
+
+  spec reaches_past = any it: Appointment {
+    (old self).stands(therapist, it)
+      and is_in_rest_of_day(it.start, from)
+      and it.start + it.length <= start_of_day(now)
+  }
+
+  claim if reaches_past { fails Refusal(:past) } else { succeeds }
+  claim if (old self).has_no_overlaps() { @has_no_overlaps() }
+
+  // A refusal comes before any cancellation, since the earliest to start is the earliest to end.
+  claim every who: Therapist {
+    every it: Appointment {
+      if fails and (old self).has_no_overlaps() { @stands(who, it) == (old self).stands(who, it) }
+    }
+  }
+
   day_end = midnight_of(from) + minutes_per_day
   due = @during(therapist, from, day_end).filter(it => it.start >= from)
-  for it in due { @cancel(therapist, it.start, now) }
+  for at, appointment in due {
+    invariant every who: Therapist {
+      every it: Appointment {
+        is_canceled = who == therapist and due[..at].has(it)
+        @stands(who, it) == ((old self).stands(who, it) and not is_canceled)
+      }
+    }
+
+    invariant every it in due[..at] { it.start + it.length > start_of_day(now) }
+
+    @cancel(therapist, appointment.start, now)
+  }
+
   due
 }

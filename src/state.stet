@@ -8,7 +8,7 @@ import ./hearing { hear, Heard }
 import ./local_time { Minute, start_of_day }
 import ./readings { lists_day, Marker, may_be_late }
 import ./refusal { Refusal }
-import ./schedule { Appointment, Schedule, Therapist }
+import ./schedule { Appointment, is_in_order, Schedule, Therapist }
 import ./sentences { Answer, meaning }
 import ./speakers { Speaker }
 import ./style { Style }
@@ -54,6 +54,37 @@ pub fn State.apply(edit self, change: Change, now: Minute) -> List<Appointment> 
     }
   }
 
+  // The desk phones just the customers whose appointments an OFF canceled, each once, earliest
+  // first. However old they are, it books none, and cancels none of another therapist, an earlier
+  // start or another date. This doesn't rest on `cancels`.
+  claim if succeeds and change is :off(absent, from) {
+    is_in_order(result) and every who: Therapist {
+      every it: Appointment {
+        if who == absent and result.has(it) {
+          (old @schedule).stands(who, it)
+            and not @schedule.stands(who, it)
+            and from <= it.start < start_of_day(from) + 24 * 60
+        } else {
+          @schedule.stands(who, it) == (old @schedule).stands(who, it)
+        }
+      }
+    }
+  }
+
+  // After an OFF, no customer is left waiting for that therapist for the rest of that date.
+  claim if succeeds and change is :off(absent, from) {
+    every it: Appointment {
+      if @schedule.stands(absent, it) { not from <= it.start < start_of_day(from) + 24 * 60 }
+    }
+  }
+
+  // A refused OFF has canceled nothing, even before the store discards it.
+  claim if fails and change is :off(_, _) and (old @schedule).has_no_overlaps() {
+    every who: Therapist {
+      every it: Appointment { @schedule.stands(who, it) == (old @schedule).stands(who, it) }
+    }
+  }
+
   // The desk isn't told OK for a mistyped time, while the appointment that it meant still stands.
   claim if succeeds and change is :cancel(who, start) | :move(who, start, _, _) {
     (old @schedule).has_one_at(who, start)
@@ -88,6 +119,11 @@ pub fn State.apply(edit self, change: Change, now: Minute) -> List<Appointment> 
       }
       (:past, :book(_, it)) => it.start + it.length <= now
       (:past, :cancel(who, start)) => (old @schedule).ended_before_today(who, start, now)
+      (:past, :off(who, _)) => any it: Appointment {
+        (old @schedule).stands(who, it)
+          and change.cancels(who, it.start)
+          and it.start + it.length <= start_of_day(now)
+      }
       (:past, :move(who, start, _, it)) => {
         (old @schedule).ended_before_today(who, start, now) or it.start + it.length <= now
       }

@@ -83,6 +83,7 @@ A command is one line, and the reply is `OK` or `ERR` and a word. Dates and time
 | `SIGNIN token` | Comes first. DESK_TOKENS has `name:token` pairs, with commas between them. |
 | `BOOK who date time minutes room` | Books a therapist (1–65535) for 1–1440 minutes in a room (1–999). |
 | `CANCEL who date time` | Cancels the appointment that starts then. |
+| `OFF who date time` | Cancels all of that therapist's appointments that start on that date, at or after that time (`00:00` for the whole day). Replies `OK n`, and then those n, earliest first, as in `14:30 60 25 canceled`. |
 | `MOVE who date time who date time minutes room` | Cancels the first and books the second, or does neither. |
 | `LIST who date` | Replies `OK n`, and then n lines such as `14:30 60 25 booked`. |
 | `SPEAKER who space clips` | Sets how many clips their speaker can queue (1–255), and which it has, as in `0-19,21-41`. `OK partial` warns that it may be unable to say some answers: it has space for fewer than 21, or lacks a clip that the briefest phrasing needs. *Rưỡi* isn't one. |
@@ -90,9 +91,11 @@ A command is one line, and the reply is `OK` or `ERR` and a word. Dates and time
 
 CANCEL and MOVE get `ERR past`, and change nothing, if the appointment that they name ended at or before the midnight that began today. One that ended later can still be canceled or moved, so the desk can mark today's no-shows. `ERR missing` and `ERR canceled` come before that, and an overlap at a move's new time comes after it.
 
+OFF is for a therapist who is sick or goes home early, and its reply is the list of customers to phone. Only the start counts, so it also cancels appointments that are under way or over, and keeps one that began before its time. One that was canceled already isn't listed, so a repeat gets `OK 0`. The day isn't blocked, and can be booked again at once. If any that it would cancel ended before today, OFF gets `ERR past` and cancels none. To reach one that runs on from yesterday, give its own start.
+
 src/refusal.stet explains the usual errors. The connection closes after `ERR unknown`, after a failed sign-in (`denied` or `later`), after `ERR down`, after a line of over 4,096 bytes, and after ten idle minutes. The schedule holds a million appointments.
 
-After `ERR down` or no reply, a change may have been saved, or may still be on its way to a slow disk, where LIST doesn't show it yet. So send it again until it gets another reply, and only then look with LIST. If the first try was saved, the repeat may get `ERR overlap` or `ERR canceled`.
+After `ERR down` or no reply, a change may have been saved, or may still be on its way to a slow disk, where LIST doesn't show it yet. So send it again until it gets another reply, and only then look with LIST. If the first try was saved, the repeat may get `ERR overlap` or `ERR canceled`. A repeated OFF then gets `OK 0`, so take the customers to phone from LIST.
 
 ## What's proved
 These hold for every schedule and minute, given that the library's store and its check of a token work as they say.
@@ -118,18 +121,19 @@ These hold for every schedule and minute, given that the library's store and its
 
 **What the desk changes.**
 - No change to the saved schedule gives a therapist two appointments at once, and a new schedule has none. A command that's added later has to prove that too. Nothing checks a folder of data that some other program wrote.
-- BOOK, CANCEL, MOVE and SPEAKER do what their line spells. They change no other speaker, and no other appointment that's to come or started in the last 90 days. A CANCEL or MOVE that names no standing appointment is refused.
+- BOOK, CANCEL, OFF, MOVE and SPEAKER do what their line spells. They change no other speaker, and no other appointment that's to come or started in the last 90 days. A CANCEL or MOVE that names no standing appointment is refused.
 - A CANCEL or MOVE that names a standing appointment that ended before today is refused as `past`. No change to the saved schedule, by any command, undoes such an appointment, unless it started over 90 days ago, when a booking may forget it.
-- A well-formed BOOK, CANCEL or MOVE is understood, and the schedule refuses it only for cause: the new appointment is over already or overlaps, the one named doesn't stand or ended before today, or the schedule is full.
+- An OFF that's accepted leaves that therapist nothing that starts on that date at or after that time, and touches no other appointment, however old. Its reply is made from just those that it canceled, each once, earliest first. If one of them ended before today, it's refused as `past`, and a refused OFF has canceled nothing.
+- A well-formed BOOK, CANCEL, OFF or MOVE is understood, and the schedule refuses it only for cause: the new appointment is over already or overlaps, the one named doesn't stand, one that it would cancel ended before today, or the schedule is full.
 - A change is made only on a connection whose token was accepted, and never by a press. It gets `OK` only after the store has said that it's saved.
 
 ## What's only tested
-- That the store keeps what it has confirmed through a crash or a power failure, and discards all of a refused move, even with speakers and other desks at work.
+- That the store keeps what it has confirmed through a crash or a power failure, saves all of an OFF or none, and discards all of a refused move, even with speakers and other desks at work.
 - The rest of the wording, such as how thirty minutes are said without *rưỡi* and the *hẹn* after a count, and which words go with which clip. No native speaker has checked those, or the listener.
 - That each datagram's bytes get from the socket to the code that reads and answers it, and that junk doesn't hold up a press. A flood that's faster than the server can read still loses presses.
 - That the desk's replies aren't held back, and that repeating an unconfirmed change settles it.
 - That a change is given the right time of day, by which it judges what's past or over 90 days old.
-- LIST and HEAR, that a right token and a well-formed SPEAKER are accepted, and when `OK partial` is sent.
+- LIST and HEAR, how the lines of OFF's reply are written, that a right token and a well-formed SPEAKER are accepted, and when `OK partial` is sent.
 
 src/main.tests also compares the whole server with a plain list of appointments, on generated commands, presses, stale markers and power failures.
 

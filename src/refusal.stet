@@ -2,7 +2,7 @@
 pub type Refusal =
   | unknown   // The line isn't a command.
   | invalid   // A number, a date or a time is misspelled or out of range.
-  | past      // The new appointment would be over already, or the one named ended before today.
+  | past      // The new appointment would be over already, or one to cancel ended before today.
   | overlap   // The therapist has another appointment then.
   | missing   // No appointment starts then.
   | canceled  // The appointment has been canceled already.

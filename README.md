@@ -104,27 +104,27 @@ These hold for every schedule and minute, given that the library's store and its
 - In every phrasing, a listener hears the exact time, day and room, and whether that time is a start or an end. A break's length is exact too, if it's said, and so are a summary's count and day. Every number follows the rules for *linh*, *mốt*, *tư* and *lăm*.
 - What's announced is that therapist's own appointment, and isn't canceled. The one that buttons 1 to 3 announce as next is the earliest that's still to start.
 - Nobody is told that they're free while an appointment is under way, or is still to start today or tomorrow. During an appointment, the room and break buttons tell of it.
-- Less than 15 minutes into an appointment, every sentence gives its room, and its start or its end. Button 1 follows the table above. Both rest on there being no overlaps, which is proved below.
+- Less than 15 minutes into an appointment, every sentence gives its room, and its start or its end. Button 1 follows the table above. Both rely on a therapist never having two appointments at once, which is proved too.
 
 **A reading.**
 - Whatever marker is sent, every count, start, end and room that's heard is exact at that press, and is of the therapist's own appointments that aren't canceled.
 - Each press gets the part that's described above for its marker. In an appointment's first 15 minutes, that's button 2's reply, with a marker of zeros. The reply depends only on the marker, the schedule, the speaker and the minute.
-- In a reading that's heard to its end, each of that day's appointments that stood throughout and hasn't started is told or beeped for exactly once, in order, whatever the desk does meanwhile. That supposes that no press comes in an appointment's first 15 minutes, and that the clock isn't set back.
+- A reading that's heard to its end tells or beeps for each of that day's appointments exactly once, in order. That leaves out any that starts, or is booked, moved or canceled, during the reading. It supposes that no press comes in an appointment's first 15 minutes, and that the clock isn't set back.
 
 **What a speaker is sent.**
 - A reply has only clips that the desk registered for that speaker, and no more than its space. It has the fullest phrasing that fits. In a reading, that's the fullest with the end, and only failing that the fullest without it.
 - During a break, button 3 gives the break's length if any phrasing with it fits. Otherwise its reply is the same as button 1's, so it beeps only if button 1 would. That isn't so during an appointment.
-- Saying *ba mươi* for *rưỡi*, or leaving out a break's length, only ever replaces a beep. A sentence that would be played without them still is, except that in a reading, *ba mươi* may also save an end.
-- A speaker with space for 21 clips, and the 34 clips that the briefest style needs, has a phrasing for every answer and every part of a reading.
+- A speaker says *ba mươi* for *rưỡi*, or leaves out a break's length, only where it would otherwise beep. The exception is a reading, where it also says *ba mươi* sooner than leave out an end.
+- A speaker with space for 21 clips, and the clips that src/clips.stet calls essential, has a phrasing for every answer and every part of a reading.
 - A datagram is taken as a press exactly when it's laid out as above. A press that's answered gets one reply, addressed to its sender, from the saved schedule and the clock as they are then.
 - The reply repeats the press's button, owner and tag. Its status is 2 exactly when the owner has no speaker, and 1 exactly when no phrasing fits. For button 4, it carries the next marker.
 
-**What the desk changes.**
+**What the desk changes.** These rules are about appointments that aren't canceled. They don't promise that a canceled one stays in LIST, and a new booking for the same therapist and minute replaces it there.
 - No change to the saved schedule gives a therapist two appointments at once, and a new schedule has none. A command that's added later has to prove that too. Nothing checks a folder of data that some other program wrote.
-- BOOK, CANCEL, OFF, MOVE and SPEAKER do what their line spells. They change no other speaker, and no other appointment that's to come or started in the last 90 days. A CANCEL or MOVE that names no standing appointment is refused.
-- A CANCEL or MOVE that names a standing appointment that ended before today is refused as `past`. No change to the saved schedule, by any command, undoes such an appointment, unless it started over 90 days ago, when a booking may forget it.
+- A BOOK, CANCEL, OFF, MOVE or SPEAKER that's accepted does what its line says. It changes no other speaker, and no other appointment that's to come or started in the last 90 days. A CANCEL or MOVE is refused if no appointment starts at the time that it names.
+- A CANCEL or MOVE of an appointment that ended before today is refused as `past`. No command changes or removes such an appointment until 90 days after its start, when a booking may forget it.
 - An OFF that's accepted leaves that therapist nothing that starts on that date at or after that time, and touches no other appointment, however old. Its reply is made from just those that it canceled, each once, earliest first. If one of them ended before today, it's refused as `past`, and a refused OFF has canceled nothing.
-- A well-formed BOOK, CANCEL, OFF or MOVE is understood, and the schedule refuses it only for cause: the new appointment is over already or overlaps, the one named doesn't stand, one that it would cancel ended before today, or the schedule is full.
+- A well-formed BOOK, CANCEL, OFF or MOVE is understood, and the schedule refuses it only for one of these reasons: the new appointment is over already or overlaps, the one named is missing or canceled, one that it would cancel ended before today, or the schedule is full.
 - A change is made only on a connection whose token was accepted, and never by a press. It gets `OK` only after the store has said that it's saved.
 
 ## What's only tested
@@ -132,8 +132,9 @@ These hold for every schedule and minute, given that the library's store and its
 - The rest of the wording, such as how thirty minutes are said without *rưỡi* and the *hẹn* after a count, and which words go with which clip. No native speaker has checked those, or the listener.
 - That each datagram's bytes get from the socket to the code that reads and answers it, and that junk doesn't hold up a press. A flood that's faster than the server can read still loses presses.
 - That the desk's replies aren't held back, and that repeating an unconfirmed change settles it.
-- That a change is given the right time of day, by which it judges what's past or over 90 days old.
-- LIST and HEAR, how the lines of OFF's reply are written, that a right token and a well-formed SPEAKER are accepted, and when `OK partial` is sent.
+- That each change is made to the saved schedule itself, with nothing else, and is given the right time, by which it judges what's past or over 90 days old. The proofs cover what the change does once it's given those.
+- That the token that's checked is the one in the SIGNIN line, and that a refusal reaches the desk with the right `ERR` word.
+- LIST and HEAR, how the lines of OFF's reply are written and sent, that a right token and a well-formed SPEAKER are accepted, and when `OK partial` is sent.
 
 src/main.tests also compares the whole server with a plain list of appointments, on generated commands, presses, stale markers and power failures.
 

@@ -22,3 +22,25 @@ None of these breaks a stated rule, but each was seen, and could hurt someone. T
 6. **Just after midnight, OFF can't clear the evening before.** With 21:00 and 23:30 for 60 minutes each, `OFF 7 2027-03-01 20:00` at 00:05 gets `ERR past`, and the 23:30 under way stays booked until the desk names its own start. This is the open question in NOTES.md.
 7. **A data file that was cut short is served as if whole.** With the journal cut to half, as by a bad copy, the server started with 2 of 24 confirmed bookings, and without a confirmed OFF. The only sign was a line in its log. The store takes such a file for a write that a crash tore. A corrupted or missing journal is refused.
 8. **Anyone who can reach the UDP port hears any therapist's times and rooms.** NOTES.md has this as decided.
+
+## 2027-01-07, at 006761d: no bug found
+This review looked where the one above didn't. The code is the same, so those eight limits still stand.
+
+### What was tried
+- **Every phrasing.** A separate model of all three phrasings, on speakers with random space and missing clips. It agreed with 870,000 presses of all four buttons, with HEAR, LIST and `OK partial`, and with 250,000 random BOOK, CANCEL, MOVE and OFF lines. The schedules varied, but the clock only ran from 01:42 to 01:45.
+- **Repeats during a failure.** Three desks sending the same OFF or CANCEL through crashes and disk faults. A kill before a change was synced, then a repeat, then a power failure. No desk got `OK 0` or `ERR canceled` for a cancellation that was then lost.
+- **Time.** 430 days of daily use with power failures, which took in a leap day and the forgetting after 90 days. Faults during nine quiet hours, in which the store is due to rewrite its files. A clock that was wrong by up to ten years and then put right, after which booking worked at once. The ten idle minutes.
+- **Connections.** A desk that stops reading, half-closes, hangs up after a batch, or sends junk in the middle of one. More strangers than the server has files for, speakers that vanish before their reply, and a log that nobody reads. None held up a press or another desk.
+- **Disk and size.** Writes that really fail and then recover, and 20 plain copies of the folder while it was being written, each of which opened with all that had been confirmed. All 65,535 speakers (107 MB, and 0.25 s to restart), and each kind of change on a full schedule.
+- **Setting up.** README.md's example as written, and twelve odd values of DESK_TOKENS.
+
+Cases that needed a set clock or a simulated fault ran the real `main` in a scenario test. The rest ran the built program.
+
+### For the owner to decide
+None of these breaks a stated rule, but each was seen, and could hurt someone. The worst come first, and the numbers go on from those above.
+
+9. **A repeated CANCEL or BOOK can undo another desk's work, with a plain `OK`.** This is limit 1 for the other commands, since README.md tells a desk that got no reply to repeat its line. After `CANCEL 7 2027-01-09 14:00`, another desk books a new customer at 14:00. The repeat cancels that one, and unlike OFF, it doesn't show what it canceled. Likewise, a BOOK that's repeated after another desk's OFF books the absent therapist again.
+10. **A desk can take another desk's booking for its own.** README.md says that the repeat of a saved change may get `ERR overlap`, and then to look with LIST. If the first try was lost, and another desk booked the same time, length and room, the reply and LIST are just the same. Two customers are then promised one appointment. Should a booking carry a reference?
+11. **A missing data folder starts an empty schedule.** With the folder gone, as when a disk isn't mounted, the server starts with only a warning in its log. Speakers beep, but the desk gets `OK 0` from OFF for a therapist who had a booking, and `OK` for a second booking at that time. With `DATA_THERE=1` it refuses to start. README.md mentions neither that setting nor backups.
+12. **A reading can tell of one appointment twice.** With 17:00 in room 3 and 19:00 in room 4, move 17:00 to 21:00 just after it's told. The therapist hears "two appointments", and then 17:00, 19:00 and 21:00, with no sign that the first is gone. Each part was true when it was sent, as README.md promises.
+13. **Wrong tokens aren't slowed on the cooperative's own network.** The library limits only public addresses. A four-digit token was guessed from the same machine in 0.35 s, and the log showed none of the 4,821 wrong tries, though it warns of a short token at startup. README.md's example makes a safe token, but doesn't say that it has to be long and random.

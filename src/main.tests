@@ -902,6 +902,26 @@ test "speakers that ask during an OFF hear the whole day or none of it" {
   })
 }
 
+// It's 14:00, and therapist 7 has three appointments tomorrow.
+fn book_three_tomorrow() {
+  set_clock("14:00:00")
+  expect from_desk("SPEAKER 7 30 0-41") == "OK"
+  for details in three_tomorrow { expect from_desk("BOOK 7 2027-03-02 {details}") == "OK" }
+}
+
+const three_tomorrow = ["09:00 60 3", "12:00 60 4", "14:00 60 25"]
+
+test "a booking made while the clock is a year ahead erases nothing" {
+  with_server(() => {
+    book_three_tomorrow()
+    set_clock("14:05:00", "2028-03-01")
+    expect from_desk("BOOK 7 2028-03-02 11:00 60 3") == "OK"
+    set_clock("14:10:00")
+    expect from_desk("LIST 7 2027-03-02") == lines_of(booked: three_tomorrow)
+    expect_words(1, "lịch hẹn tiếp theo của bạn là lúc chín giờ sáng mai ở phòng ba")
+  })
+}
+
 test "a made-up marker gets a true part or nothing" (made_up: u64, nudge: i16) {
   with_server(() => {
     book_whole_day()

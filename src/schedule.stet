@@ -48,6 +48,11 @@ pub spec fn Schedule.has_one_at(self, therapist: Therapist, start: Minute) -> Bo
   @bookings.row((therapist, start)) is some(booking) and not booking.is_canceled
 }
 
+// Whether the desk can still see an appointment that starts then, canceled or not.
+pub spec fn Schedule.remembers(self, therapist: Int, start: Int) -> Bool {
+  @bookings.row((therapist, start)) is not none
+}
+
 // Whether the therapist's appointment that starts then ended by the midnight that began today.
 pub spec fn Schedule.ended_before_today(
   self,

@@ -25,6 +25,15 @@ pub State is saved_state.Stored {
   fn rules(before: State, after: State, edit tx: saved_state.Tx) {
     proved require if before.schedule.has_no_overlaps() { after.schedule.has_no_overlaps() }
 
+    // Nothing is forgotten while the schedule has room. The clock has no say in this.
+    proved require every who: Int {
+      every start: Int {
+        if before.schedule.remembers(who, start) and not before.schedule.is_full() {
+          after.schedule.remembers(who, start)
+        }
+      }
+    }
+
     // An appointment that ended before today stays as it is, until it's old enough to be forgotten.
     proved require every who: Therapist {
       every it: Appointment {

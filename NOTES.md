@@ -21,6 +21,7 @@
 15. A speaker that isn't partial never beeps.
 16. OFF is all or nothing, even through a power failure, and a refused one changes nothing.
 17. OFF's reply lists exactly what it canceled. It touches no other therapist, and no appointment that starts earlier or on another date.
+18. No appointment is forgotten while the schedule has room, whatever the clock says.
 
 ## Other rules
 - Decided: the cooperative's number words are the standard ones: *mười lăm*, *hai mươi mốt*, *hai mươi tư*, *hai mươi lăm*, *một trăm linh năm*.
@@ -34,8 +35,7 @@
 - Decided: a reading's day is chosen at its first press, even if that tells only of the appointment under way.
 - Decided: a marker whose day is neither today nor tomorrow has nothing left to tell, so it gets status 0, no clips and zeros.
 - Two therapists may be booked into one room at once, since a room may have several beds.
-- A canceled appointment stays in the desk's list until another is booked for the same therapist and minute.
-- Booking a therapist forgets their appointments that started more than 90 days ago.
+- A canceled appointment stays in the desk's list until another is booked for the same therapist and minute. That booking takes its place, so it needs no room, and doesn't count as forgetting it (rule 18).
 - A break is counted as a clock shows it, so at 14:05:50 there are 25 minutes until 14:30. It may run into tomorrow.
 - Times are said on a 12-hour clock, with *sáng* from 00:00, *trưa* from 11:00, *chiều* from 13:00, *tối* from 18:00 and *đêm* from 22:00. The hour after midnight is *không giờ*.
 - A therapist has one speaker, and registering another replaces it.

@@ -93,7 +93,11 @@ CANCEL and MOVE get `ERR past`, and change nothing, if the appointment that they
 
 OFF is for a therapist who is sick or goes home early, and its reply is the list of customers to phone. Only the start counts, so it also cancels appointments that are under way or over, and keeps one that began before its time. One that was canceled already isn't listed, so a repeat gets `OK 0`. The day isn't blocked, and can be booked again at once. If any that it would cancel ended before today, OFF gets `ERR past` and cancels none. To reach one that runs on from yesterday, give its own start.
 
-src/refusal.stet explains the usual errors. The connection closes after `ERR unknown`, after a failed sign-in (`denied` or `later`), after `ERR down`, after a line of over 4,096 bytes, and after ten idle minutes. The schedule holds a million appointments.
+src/refusal.stet explains the usual errors. The connection closes after `ERR unknown`, after a failed sign-in (`denied` or `later`), after `ERR down`, after a line of over 4,096 bytes, and after ten idle minutes.
+
+The schedule holds a million appointments, and forgets none while it has room. Once it's full, a BOOK or MOVE that needs room forgets the one with the earliest start, canceled or not, whoever's it is. The lowest therapist number breaks a tie. If that one didn't start more than 90 days ago, the reply is `ERR full`.
+
+This rule has a limit, since the 90 days go by the server's clock. If the schedule is full and the clock is fast, each BOOK or MOVE may forget one appointment too soon. That's always the earliest, but with a clock that's over 90 days fast, it can be one that's still to come. Putting the clock right doesn't bring it back.
 
 After `ERR down` or no reply, a change may have been saved, or may still be on its way to a slow disk, where LIST doesn't show it yet. So send it again until it gets another reply, and only then look with LIST. If the first try was saved, the repeat may get `ERR overlap` or `ERR canceled`. A repeated OFF then gets `OK 0`, so take the customers to phone from LIST.
 
@@ -121,11 +125,15 @@ These hold for every schedule and minute, given that the library's store and its
 
 **What the desk changes.** These rules are about appointments that aren't canceled. They don't promise that a canceled one stays in LIST, and a new booking for the same therapist and minute replaces it there.
 - No change to the saved schedule gives a therapist two appointments at once, and a new schedule has none. A command that's added later has to prove that too. Nothing checks a folder of data that some other program wrote.
-- A BOOK, CANCEL, OFF, MOVE or SPEAKER that's accepted does what its line says. It changes no other speaker, and no other appointment that's to come or started in the last 90 days. A CANCEL or MOVE is refused if no appointment starts at the time that it names.
-- A CANCEL or MOVE of an appointment that ended before today is refused as `past`. No command changes or removes such an appointment until 90 days after its start, when a booking may forget it.
+- A BOOK, CANCEL, OFF, MOVE or SPEAKER that's accepted does what its line says. It changes no other speaker, and no other appointment, apart from the one that a full schedule may forget. A CANCEL or MOVE is refused if no appointment starts at the time that it names.
+- A CANCEL or MOVE of an appointment that ended before today is refused as `past`. No command changes or removes such an appointment, unless a full schedule forgets it.
 - An OFF that's accepted leaves that therapist nothing that starts on that date at or after that time, and touches no other appointment, however old. Its reply is made from just those that it canceled, each once, earliest first. If one of them ended before today, it's refused as `past`, and a refused OFF has canceled nothing.
-- A well-formed BOOK, CANCEL, OFF or MOVE is understood, and the schedule refuses it only for one of these reasons: the new appointment is over already or overlaps, the one named is missing or canceled, one that it would cancel ended before today, or the schedule is full.
+- A well-formed BOOK, CANCEL, OFF or MOVE is understood, and the schedule refuses it only for one of these reasons: the new appointment is over already or overlaps, the one named is missing or canceled, one that it would cancel ended before today, or the schedule is full and has nothing that started more than 90 days ago.
 - A change is made only on a connection whose token was accepted, and never by a press. It gets `OK` only after the store has said that it's saved.
+
+**What's forgotten.** These rules cover canceled appointments too, apart from one that a new booking replaces.
+- No change forgets an appointment while the schedule has room, whatever the clock says.
+- From a full schedule, a change can forget only the earliest, with the lowest therapist number in a tie, and only if it started more than 90 days ago. A command that's added later has to prove both rules too.
 
 ## What's only tested
 - That the store keeps what it has confirmed through a crash or a power failure, saves all of an OFF or none, and discards all of a refused move, even with speakers and other desks at work.

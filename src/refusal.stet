@@ -6,4 +6,4 @@ pub type Refusal =
   | overlap   // The therapist has another appointment then.
   | missing   // No appointment starts then.
   | canceled  // The appointment has been canceled already.
-  | full      // The schedule has no room for another row.
+  | full      // The schedule has no room, and nothing in it started more than 90 days ago.

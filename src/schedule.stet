@@ -23,8 +23,18 @@ fn Booking.at(self, start: Minute) -> Appointment {
   Appointment { start, length: @length, room: @room }
 }
 
+data BookingIndexes { start_and_therapist: store.Index<(Int, Int)> }
+
+BookingIndexes is store.Indexes<(Int, Int), Booking> {
+  fn add_keys(edit self, key: (Int, Int), _booking: Booking) {
+    (therapist, start) = key
+    @start_and_therapist.add((start, therapist))
+  }
+}
+
 pub type Schedule {
-  bookings: store.Table<(Int, Int), Booking> = store.Table(max_rows: max_bookings),
+  bookings: store.Table<(Int, Int), Booking, store.InMemory, BookingIndexes> =
+    store.Table(max_rows: max_bookings),
 }
 
 pub Schedule is store.Tables
@@ -64,6 +74,23 @@ pub spec fn Schedule.ended_before_today(
 }
 
 pub spec fn Schedule.is_full(self) -> Bool { @bookings.size() >= @bookings.max_rows }
+
+// Whether it remembers any that started more than 90 days ago.
+pub spec fn Schedule.has_an_old_one(self, now: Int) -> Bool {
+  any who: Int {
+    any start: Int { @remembers(who, start) and start < now - 90 * 24 * 60 }
+  }
+}
+
+// Whether a booking may forget this one: the schedule is full, it started more than 90 days ago,
+// and no other starts earlier, or as early for a therapist with a lower number.
+pub spec fn Schedule.may_forget(self, therapist: Int, start: Int, now: Int) -> Bool {
+  @is_full() and start < now - 90 * 24 * 60 and every who: Int {
+    every at: Int {
+      if @remembers(who, at) { start < at or (start == at and therapist <= who) }
+    }
+  }
+}
 
 // Whether nobody is booked for two appointments at once. `State.rules` has every change keep this.
 pub spec fn Schedule.has_no_overlaps(self) -> Bool {
@@ -157,7 +184,7 @@ pub fn Schedule.book(edit self, therapist: Therapist, appointment: Appointment, 
         (old self).stands(therapist, other)
           and other.overlaps(appointment.start, appointment.start + appointment.length)
       }
-      :full => (old self).is_full()
+      :full => (old self).is_full() and not (old self).has_an_old_one(now)
       else => false
     }
   }
@@ -169,37 +196,30 @@ pub fn Schedule.book(edit self, therapist: Therapist, appointment: Appointment, 
     }
   }
 
-  // No other appointment comes back, and none is lost but this therapist's from over 90 days ago.
-  claim every who: Therapist {
-    every other: Appointment {
-      is_forgotten =
-        who == therapist and other.start < now - 90 * 24 * 60 and not @stands(who, other)
-      if (who, other) != (therapist, appointment) and not is_forgotten {
-        @stands(who, other) == (old self).stands(who, other)
-      }
+  // No other appointment changes, unless it's forgotten to make room for this one.
+  claim every key: (Int, Int) {
+    is_forgotten = succeeds
+      and not (old self).remembers(therapist, appointment.start)
+      and (old self).may_forget(key.0, key.1, now)
+    if fails or key != (therapist, appointment.start) {
+      @bookings.row(key) == if is_forgotten { none } else { (old @bookings).row(key) }
     }
   }
 
   Appointment { start, length, room } = appointment
   if appointment.end() <= now { fail Refusal.past }
   if not @during(therapist, start, appointment.end()).is_empty() { fail Refusal.overlap }
-  @forget_before(therapist, now - history_minutes)
   key = (therapist, start)
-  if @bookings.size() >= @bookings.max_rows and not @bookings.has(key) { fail Refusal.full }
+  if @bookings.size() >= @bookings.max_rows and not @bookings.has(key) { @forget_earliest(now) }
   @bookings.put(key, Booking { length, room })
 }
 
-// Without this, the table would fill up for good after some years.
-fn Schedule.forget_before(edit self, therapist: Therapist, cutoff: Int) {
-  claim if @is_full() { (old self).is_full() }
-  claim every key: (Int, Int) {
-    is_old = key.0 == therapist and key.1 < cutoff
-    @bookings.row(key) == (old @bookings).row(key) or (is_old and @bookings.row(key) is none)
-  }
-
-  for key in @bookings.all().under(therapist).before((therapist, cutoff)).keys() {
-    @bookings.remove(key)
-  }
+// Makes room in a full schedule, which would otherwise stay full for good.
+fn Schedule.forget_earliest(edit self, now: Minute) {
+  in_order = @bookings.all_by(it => it.start_and_therapist)
+  [(therapist, start)] = in_order.limit(1).keys() else fail Refusal.full
+  if start >= now - history_minutes { fail Refusal.full }
+  @bookings.remove((therapist, start))
 }
 
 // One that ended today can still be canceled, so that the desk can mark a no-show.

@@ -97,16 +97,38 @@ test "a day's list runs from midnight to midnight" {
   expect schedule.list_day(7, 1440).map(listed => listed.appointment.start) == [1440, 2879]
 }
 
-test "a booking forgets that therapist's appointments from over 90 days ago" {
-  var schedule = Schedule()
-  for therapist in [6, 7, 8] {
-    for start in [540, 600] { schedule.book(therapist, hour_at(start), 0) }
+fn Schedule.keys(self) -> List<(Int, Int)> { @bookings.all().keys() }
+
+const ninety_days = 90 * 1440
+
+test "a full schedule forgets its earliest appointment, once that's over 90 days old" {
+  var schedule = Schedule { bookings: store.Table(max_rows: 3) }
+  for (therapist, start) in [(9, 540), (8, 540), (7, 1440)] {
+    schedule.book(therapist, hour_at(start), 0)
   }
 
-  now = 600 + 90 * 1440
+  if each(false, true) { schedule.cancel(8, 540, 0) }
+  later = 1440 + ninety_days
+  expect schedule.book(5, hour_at(later + 540), 540 + ninety_days) fails :full
+
+  now = 541 + ninety_days
+  schedule.book(5, hour_at(later + 540), now)
+  expect schedule.keys() == [(5, later + 540), (7, 1440), (9, 540)]
+  schedule.book(5, hour_at(later + 600), now)
+  expect schedule.book(5, hour_at(later + 660), now) fails :full
+  expect schedule.keys() == [(5, later + 540), (5, later + 600), (7, 1440)]
+}
+
+test "nothing is forgotten for a booking that needs no room, or is refused for another reason" {
+  var schedule = Schedule { bookings: store.Table(max_rows: 2) }
+  now = 1440 + ninety_days
+  schedule.book(7, hour_at(600), 0)
   schedule.book(7, hour_at(now), now)
-  expect schedule.during(7, 0, 1440) == [hour_at(600)]
-  expect schedule.during(each(6, 8), 0, 1440) == [hour_at(540), hour_at(600)]
+  expect schedule.book(7, hour_at(now + 1), now) fails :overlap
+  expect schedule.book(7, hour_at(now - 60), now) fails :past
+  schedule.cancel(7, now, now)
+  schedule.book(7, hour_at(now), now)
+  expect schedule.keys() == [(7, 600), (7, now)]
 }
 
 test "a full schedule takes no new appointment, but one can still change its room" {

@@ -34,12 +34,23 @@ pub State is saved_state.Stored {
       }
     }
 
-    // An appointment that ended before today stays as it is, until it's old enough to be forgotten.
+    // A full schedule forgets only its earliest, and only if that started more than 90 days ago.
+    proved require every who: Int {
+      every start: Int {
+        if before.schedule.remembers(who, start) and not after.schedule.remembers(who, start) {
+          before.schedule.may_forget(who, start, local_time.minute_of(tx.now))
+        }
+      }
+    }
+
+    // An appointment that ended before today stays as it is, until a full schedule forgets it.
     proved require every who: Therapist {
       every it: Appointment {
         now = local_time.minute_of(tx.now)
         has_ended = before.schedule.stands(who, it) and it.start + it.length <= start_of_day(now)
-        if has_ended and it.start >= now - 90 * 24 * 60 { after.schedule.stands(who, it) }
+        if has_ended and not before.schedule.may_forget(who, it.start, now) {
+          after.schedule.stands(who, it)
+        }
       }
     }
   }
@@ -52,12 +63,12 @@ pub const database = saved_state.Database<State>.new()
 // Returns what an OFF canceled, and nothing for any other change.
 // A refused move has made its cancellation. It's the store that discards a change that fails.
 pub fn State.apply(edit self, change: Change, now: Minute) -> List<Appointment> {
-  // What the change names is booked or canceled, and the rest of the last 90 days and of the future
-  // stays as it was.
+  // What the change names is booked or canceled, and the rest stays as it was, apart from one that
+  // a full schedule may forget.
   claim every who: Therapist {
     every it: Appointment {
       is_kept = (old @schedule).stands(who, it) and not change.cancels(who, it.start)
-      if succeeds and it.start >= now - 90 * 24 * 60 {
+      if succeeds and not (old @schedule).may_forget(who, it.start, now) {
         @schedule.stands(who, it) == (is_kept or change.books(who, it))
       }
     }
@@ -141,7 +152,9 @@ pub fn State.apply(edit self, change: Change, now: Minute) -> List<Appointment> 
           and not change.cancels(who, other.start)
           and other.overlaps(it.start, it.start + it.length)
       }
-      (:full, :book(_, _) | :move(_, _, _, _)) => (old @schedule).is_full()
+      (:full, :book(_, _) | :move(_, _, _, _)) => {
+        (old @schedule).is_full() and not (old @schedule).has_an_old_one(now)
+      }
       else => false
     }
   }

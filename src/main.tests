@@ -922,6 +922,57 @@ test "a booking made while the clock is a year ahead erases nothing" {
   })
 }
 
+const new_customer = "BOOK 7 2027-03-02 14:00 30 9"
+
+test "a repeated CANCEL leaves the customer that another desk has booked since" {
+  with_server(() => {
+    book_three_tomorrow()
+    cancel = "CANCEL 7 2027-03-02 14:00"
+    expect from_desk("REF a-1 {cancel}") == "OK"
+    expect from_desk(new_customer, "other") == "OK"
+    expect from_desk("REF a-1 {cancel}") == "OK"
+    expect from_desk("LIST 7 2027-03-02") == lines_of(["09:00 60 3", "12:00 60 4", "14:00 30 9"])
+
+    // A bare line can't show that it's a repeat.
+    expect from_desk(cancel) == "OK"
+    expect from_desk("LIST 7 2027-03-02") == lines_of(three_tomorrow[..2], ["14:00 30 9"])
+  })
+}
+
+test "a repeated OFF lists the same customers to phone, and cancels no more" {
+  with_server(() => {
+    book_three_tomorrow()
+    expect from_desk("CANCEL 7 2027-03-02 09:00") == "OK"
+    off = "REF sick OFF 7 2027-03-02 00:00"
+    to_phone = "OK 2\n12:00 60 4 canceled\n14:00 60 25 canceled"
+    expect from_desk(off) == to_phone
+    expect from_desk(new_customer) == "OK"
+    power_loss()
+    start([])
+    expect from_desk(off) == to_phone
+    set_clock("14:00:00", "2027-03-05")
+    expect from_desk(off) == to_phone
+    expect from_desk("LIST 7 2027-03-02")
+      == "OK 3\n09:00 60 3 canceled\n12:00 60 4 canceled\n14:00 30 9 booked"
+  })
+}
+
+test "a repeated BOOK doesn't book an absent therapist again, unless it was refused" {
+  with_server(() => {
+    book_three_tomorrow()
+    book = "BOOK 7 2027-03-02 16:00 60 3"
+    for _ in 0..2 { expect from_desk("REF b {book}") == "OK" }
+    expect from_desk("REF B {book}") == "ERR overlap"
+
+    all_four = lines_of(canceled: ["09:00 60 3", "12:00 60 4", "14:00 60 25", "16:00 60 3"])
+    expect from_desk("OFF 7 2027-03-02 00:00") == all_four
+    expect from_desk("REF b {book}") == "OK"
+    expect from_desk("LIST 7 2027-03-02") == all_four
+    expect from_desk("REF B {book}") == "OK"
+    expect from_desk("LIST 7 2027-03-02").ends_with("\n16:00 60 3 booked")
+  })
+}
+
 test "a made-up marker gets a true part or nothing" (made_up: u64, nudge: i16) {
   with_server(() => {
     book_whole_day()

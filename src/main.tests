@@ -973,6 +973,27 @@ test "a repeated BOOK doesn't book an absent therapist again, unless it was refu
   })
 }
 
+// This runs many times, with a crash, a power loss or a bad disk at each write in turn.
+test "whatever fails, a change and its reference are saved together" {
+  with_server(() => {
+    book_three_tomorrow()
+    off = "REF sick OFF 7 2027-03-02 00:00"
+    to_phone = lines_of(canceled: three_tomorrow)
+    reply = simulate(() => from_desk(off))
+    if reply.starts_with("OK") {
+      expect reply == to_phone
+    } else {
+      expect from_desk(off) == to_phone
+    }
+
+    expect from_desk(new_customer) == "OK"
+    power_loss()
+    start([])
+    expect from_desk(off) == to_phone
+    expect from_desk("LIST 7 2027-03-02").ends_with("\n14:00 30 9 booked")
+  })
+}
+
 test "a made-up marker gets a true part or nothing" (made_up: u64, nudge: i16) {
   with_server(() => {
     book_whole_day()
@@ -1326,6 +1347,97 @@ test "the desk and the buttons agree with a plain list of visits" (steps: Steps)
     }
 
     model.expect_same_as_server()
+  })
+}
+
+// A change to therapist 7's day after `book_three_tomorrow`. There are few, so that they often
+// meet.
+type Errand = book(Start) | cancel(Start) | off(Start) | move(Start, Start) | speaker(is_mute: Bool)
+
+table Start | hour: Int {
+  nine      | 9
+  noon      | 12
+  two       | 14
+}
+
+fn Start.visit(self, length: Int = 30, room: Int = 9) -> Visit {
+  Visit { who: 7, start: 1440 + 60 * @hour, length, room }
+}
+
+fn Errand.line(self) -> Text {
+  match self {
+    :book(at) => "BOOK {at.visit().details()}"
+    :cancel(at) => "CANCEL {at.visit().name()}"
+    :off(from) => "OFF {from.visit().name()}"
+    :move(from, to) => "MOVE {from.visit().name()} {to.visit().details()}"
+    :speaker(is_mute) => "SPEAKER 7 30 {if is_mute { "0" } else { "0-41" }}"
+  }
+}
+
+type Label = a | b | c | d
+
+type Happening = bare(Errand) | labeled(Label, Errand) | next_day | lose_power
+type Happenings = List<Happening> where it.size <= 12
+
+type Office { model: Model, is_mute: Bool = false, accepted: Map<Label, (Errand, Text)> = Map() }
+
+fn Office.run(edit self, errand: Errand) -> Text {
+  match errand {
+    :book(at) => @model.book(at.visit())
+    :cancel(at) => @model.cancel(at.visit().name())
+    :off(from) => @model.off(7, from.visit().start)
+    :move(from, to) => @model.move(from.visit().name(), to.visit())
+    :speaker(is_mute) => {
+      @is_mute = is_mute
+      if is_mute { "OK partial" } else { "OK" }
+    }
+  }
+}
+
+fn Office.run_labeled(edit self, label: Label, errand: Errand) -> Text {
+  if @accepted.get(label) is some((first, reply)) {
+    return if first == errand { reply } else { "ERR reused" }
+  }
+
+  reply = @run(errand)
+  if reply.starts_with("OK") { @accepted[label] = (errand, reply) }
+  reply
+}
+
+test "whatever has happened since, a repeat gets its first reply and changes nothing" (
+  happenings: Happenings,
+) {
+  with_server(() => {
+    book_three_tomorrow()
+    visits: List<Visit> = [
+      Start.nine.visit(60, 3),
+      Start.noon.visit(60, 4),
+      Start.two.visit(60, 25),
+    ]
+    var office = Office { model: Model { now: 14 * 60, visits } }
+    for happening in happenings {
+      match happening {
+        :bare(errand) => expect from_desk(errand.line()) == office.run(errand)
+        :labeled(label, errand) => {
+          expect from_desk("REF {label.name} {errand.line()}") == office.run_labeled(label, errand)
+        }
+        :next_day => {
+          move_clock(24h)
+          office.model.now += 1440
+        }
+        :lose_power => {
+          power_loss()
+          start([])
+        }
+      }
+
+      for label, (errand, reply) in office.accepted {
+        expect from_desk("REF {label.name} {errand.line()}") == reply
+      }
+
+      expect from_desk("LIST 7 2027-03-02") == office.model.listing(7, 1)
+      expect (from_desk("HEAR 7 1") == "ERR cannot_say") == office.is_mute
+    }
   })
 }
 

@@ -1,7 +1,7 @@
 # Notes
 
 ## Open questions about the spec
-- Should OFF reach back before today? Its ticket cancels appointments that are over "like the rest", but doesn't name rule 12, so that rule is kept. An OFF that would cancel one that ended before today gets `ERR past`, as CANCEL does, and cancels nothing. It doesn't skip those and cancel the rest, since OFF is all or nothing, and `OK 0` for a mistyped date would tell the desk that there's nobody to phone.
+None.
 
 ## Rules that must always hold
 1. My speaker is never asked to play a clip that it doesn't have, or more clips than it can hold.
@@ -22,6 +22,7 @@
 16. OFF is all or nothing, even through a power failure, and a refused one changes nothing.
 17. OFF's reply lists exactly what it canceled. It touches no other therapist, and no appointment that starts earlier or on another date.
 18. No appointment is forgotten while the schedule has room, whatever the clock says.
+19. While its reference is kept, a change is made at most once, and every repeat gets its first reply, even through a power failure.
 
 ## Other rules
 - Decided: the cooperative's number words are the standard ones: *mười lăm*, *hai mươi mốt*, *hai mươi tư*, *hai mươi lăm*, *một trăm linh năm*.
@@ -34,6 +35,8 @@
 - Decided: the part of a reading that says what button 2 says never leaves out its end, which is its only time (rule 3). It beeps if button 2 would.
 - Decided: a reading's day is chosen at its first press, even if that tells only of the appointment under way.
 - Decided: a marker whose day is neither today nor tomorrow has nothing left to tell, so it gets status 0, no clips and zeros.
+- Decided: a repeat's values are compared by what they mean, so `07` is `7`, and the clips `21-41,0-20` are `0-41`.
+- Decided: a command with too few or too many values gets `ERR unknown` after `REF`, as it does by itself.
 - Two therapists may be booked into one room at once, since a room may have several beds.
 - A canceled appointment stays in the desk's list until another is booked for the same therapist and minute. That booking takes its place, so it needs no room, and doesn't count as forgetting it (rule 18).
 - A break is counted as a clock shows it, so at 14:05:50 there are 25 minutes until 14:30. It may run into tomorrow.

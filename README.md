@@ -91,7 +91,7 @@ A command is one line, and the reply is `OK` or `ERR` and a word. Dates and time
 
 CANCEL and MOVE get `ERR past`, and change nothing, if the appointment that they name ended at or before the midnight that began today. One that ended later can still be canceled or moved, so the desk can mark today's no-shows. `ERR missing` and `ERR canceled` come before that, and an overlap at a move's new time comes after it.
 
-OFF is for a therapist who is sick or goes home early, and its reply is the list of customers to phone. Only the start counts, so it also cancels appointments that are under way or over, and keeps one that began before its time. One that was canceled already isn't listed, so a repeat gets `OK 0`. The day isn't blocked, and can be booked again at once. If any that it would cancel ended before today, OFF gets `ERR past` and cancels none. To reach one that runs on from yesterday, give its own start.
+OFF is for a therapist who is sick or goes home early, and its reply is the list of customers to phone. Only the start counts, so it also cancels appointments that are under way or over, and keeps one that began before its time. One that was canceled already isn't listed, so a repeat without a reference gets `OK 0`. The day isn't blocked, and can be booked again at once. If any that it would cancel ended before today, OFF gets `ERR past` and cancels none. To reach one that runs on from yesterday, give its own start.
 
 src/refusal.stet explains the usual errors. The connection closes after `ERR unknown`, after a failed sign-in (`denied` or `later`), after `ERR down`, after a line of over 4,096 bytes, and after ten idle minutes.
 
@@ -99,7 +99,19 @@ The schedule holds a million appointments, and forgets none while it has room. O
 
 This rule has a limit, since the 90 days go by the server's clock. If the schedule is full and the clock is fast, each BOOK or MOVE may forget one appointment too soon. That's always the earliest, but with a clock that's over 90 days fast, it can be one that's still to come. Putting the clock right doesn't bring it back.
 
-After `ERR down` or no reply, a change may have been saved, or may still be on its way to a slow disk, where LIST doesn't show it yet. So send it again until it gets another reply, and only then look with LIST. If the first try was saved, the repeat may get `ERR overlap` or `ERR canceled`. A repeated OFF then gets `OK 0`, so take the customers to phone from LIST.
+### Sending a line again
+After `ERR down` or no reply, a change may have been saved, or may still be on its way to a slow disk, where LIST doesn't show it yet. So give each change a new reference, and send the same line again until it gets another reply:
+
+    REF front-20270301-17 CANCEL 7 2027-03-02 14:00
+
+A BOOK, CANCEL, OFF, MOVE or SPEAKER line may begin with `REF` and a reference of 1 to 64 ASCII letters, digits or hyphens. Case matters. All desks share the references, so use a random one, or one with the desk's name, the date and a count.
+- An accepted change saves its reference with it, even an OFF that gets `OK 0`. A refused one doesn't, so its repeat is judged afresh.
+- A later line with that reference, the same command and the same values changes nothing, and gets the first reply again in full. That holds whatever has happened since, on any connection, and after a power failure. LIST shows how things stand now.
+- With another command or other values, it gets `ERR reused` and changes nothing. The connection stays open.
+- The last 10,000 references to be saved are kept, whatever the clock says. A repeat doesn't renew one, and an older one counts as new.
+- `REF` without a reference and one of those five commands gets `ERR unknown`. Otherwise a bad reference or value gets `ERR invalid`. Both come before the reference is looked up.
+
+Repeating a line without a reference has a limit, since the server can't tell it from a new one. If another desk has acted in between, a repeated CANCEL or OFF cancels its new customer, and a repeated BOOK books again what it canceled. MOVE and SPEAKER can undo its work too. Otherwise, the repeat of a saved change may get `ERR overlap` or `ERR canceled`, and that of an OFF gets `OK 0`. LIST can't stand in for OFF's lost reply, since it shows earlier cancellations and moves too, and hides a canceled customer whose time has been booked again.
 
 ## What's proved
 These hold for every schedule and minute, given that the library's store and its check of a token work as they say.

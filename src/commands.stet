@@ -4,12 +4,13 @@ import ./changes { Change }
 import ./clips { Clip }
 import ./local_time { Minute, minute_named }
 import ./readings
+import ./receipts { is_reference, Reference }
 import ./refusal { Refusal }
 import ./schedule { Appointment, Length, Room, Therapist }
 import ./speakers { Space, Speaker }
 
 pub type Command =
-  | change(Change)
+  | change(Change, Reference?)
   | list(Therapist, midnight: Minute)
   | hear(Therapist, Button)
   | hear_reading(Therapist)
@@ -30,6 +31,11 @@ pub spec fn asks_for(words: [[u8]], change: Change) -> Bool {
       and parsed_int(space) == speaker.space
       and lists(ranges, speaker.installed)
   }
+}
+
+// Whether these words ask for this change, under this reference.
+spec fn asks_once_for(words: [[u8]], change: Change, reference: Reference) -> Bool {
+  words is ["REF", word, ..] and word == reference.bytes and asks_for(words[2..], change)
 }
 
 spec fn names(words: [[u8]], therapist: Therapist, start: Minute) -> Bool {
@@ -60,16 +66,31 @@ spec fn covers(range: [u8], number: u8) -> Bool {
 }
 
 pub fn parse(line: [u8]) -> Command fails Refusal {
-  claim if succeeds and result is :change(change) { asks_for(line.word_list(), change) }
+  claim if succeeds and result is :change(change, none) { asks_for(line.word_list(), change) }
+  claim if succeeds and result is :change(change, some(reference)) {
+    asks_once_for(line.word_list(), change, reference)
+  }
 
   // A well-formed BOOK, CANCEL, OFF or MOVE is always understood.
   claim every change: Change {
     if line.utf8() is not none
         and change is not :set_speaker(_, _)
         and asks_for(line.word_list(), change) {
-      succeeds and result == :change(change)
+      succeeds and result == :change(change, none)
     }
   }
+
+  claim every change: Change {
+    every reference: Reference {
+      if line.utf8() is not none
+          and change is not :set_speaker(_, _)
+          and asks_once_for(line.word_list(), change, reference) {
+        succeeds and result == :change(change, reference)
+      }
+    }
+  }
+
+  if line.words().first() == "REF" { return parse_with_reference(line.words().list()) }
 
   text = line.utf8() else fail :unknown
   words = text.words().list()
@@ -81,8 +102,15 @@ pub fn parse(line: [u8]) -> Command fails Refusal {
       if number == readings.button_number { return :hear_reading(parse_therapist(who)) }
       :hear(parse_therapist(who), Button.from_number(number) else fail :invalid)
     }
-    else => :change(parse_change(words))
+    else => :change(parse_change(words), none)
   }
+}
+
+// The change is read first, since `unknown` comes before a bad reference's `invalid`.
+fn parse_with_reference(words: [[u8]]) -> Command fails Refusal {
+  [_, reference, ..] = words else fail :unknown
+  change = parse_change(words[2..].map(word => word.utf8() else fail Refusal.unknown))
+  :change(change, Reference.of(reference.utf8() else fail :invalid) else fail :invalid)
 }
 
 fn parse_change(words: [Str]) -> Change fails Refusal {
@@ -159,7 +187,7 @@ fn parse_clip_number(word: Str) -> u8 fails Refusal {
 }
 
 expect parse("SPEAKER 7 12 0-2,9,1")
-  == :change(:set_speaker(7, Speaker { space: 12, installed: Set.of([u8(0), 1, 2, 9]) }))
+  == :change(:set_speaker(7, Speaker { space: 12, installed: Set.of([u8(0), 1, 2, 9]) }), none)
 
 expect parse("SPEAKER 7 12 {each("3-2", "0-42", "1,", "-1", "1-2-3", "all")}") fails :invalid
 expect parse("SPEAKER 7 {each(0, 256)} 0-41") fails :invalid
@@ -167,7 +195,7 @@ expect parse("HEAR 7 {each(0, 5)}") fails :invalid
 expect parse("HEAR 7 4") == :hear_reading(7)
 
 expect parse("BOOK 7 1970-01-01 10:00 60 204")
-  == :change(:book(7, Appointment { start: 600, length: 60, room: 204 }))
+  == :change(:book(7, Appointment { start: 600, length: 60, room: 204 }), none)
 
 expect parse("BOOK {each(0, 65_536)} 2027-03-01 10:00 60 204") fails :invalid
 
@@ -176,3 +204,13 @@ expect parse(
 ) fails :invalid
 
 expect parse(each("", "BOOK 7", "POST / HTTP/1.1")) fails :unknown
+
+expect parse("REF a-1 CANCEL 7 1970-01-01 10:00") == :change(:cancel(7, 600), "a-1")
+expect parse("REF REF OFF 7 1970-01-01 10:00") == :change(:off(7, 600), "REF")
+expect parse(concat(["REF a", [each(u8('_'), 0, 0xff)], " OFF 7 2027-03-01 10:00"])) fails :invalid
+expect parse(each("REF", "REF CANCEL 7 2027-03-01 10:00")) fails :unknown
+
+test "REF without a change is unknown, even if its reference is bad too" {
+  rest = each("", "HEAR 7 1", "LIST 0 2027-03-01", "OFF 7", "REF b OFF 7 2027-03-01 10:00")
+  expect parse("REF {each("a", "a_")} {rest}") fails :unknown
+}

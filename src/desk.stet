@@ -10,6 +10,7 @@ import ./changes { Change }
 import ./clips
 import ./commands { Command }
 import ./local_time
+import ./receipts { Reference }
 import ./refusal { Refusal }
 import ./schedule { Appointment, Listed }
 import ./state { database, Reply, State }
@@ -86,11 +87,14 @@ fn sign_in(edit connection: listener.Connection, tokens: config.Tokens) -> Bool 
 pub fn send_goodbye(_socket: net.Conn, _reason: listener.EndReason) {}
 
 fn run(command: Command) -> Text {
-  claim before save(saved) { command is :change(asked) and identical(saved, asked) }
-  claim if succeeds and command is :change(_) { save returned _ }
+  claim before save(saved, reference) {
+    command is :change(asked, given) and identical(saved, asked) and reference == given
+  }
+
+  claim if succeeds and command is :change(_, _) { save returned _ }
 
   // The reply to OFF lists what was saved as canceled, and nothing else.
-  claim if succeeds and command is :change(:off(_, _)) {
+  claim if succeeds and command is :change(:off(_, _), _) {
     last save returned canceled
       and last listing(shown) returned reply
       and result == reply
@@ -101,8 +105,8 @@ fn run(command: Command) -> Text {
   }
 
   match command {
-    :change(change) => {
-      canceled = save(change)
+    :change(change, reference) => {
+      canceled = save(change, reference)
       match change {
         :off(_, _) => listing(canceled.map(it => Listed { appointment: it, is_canceled: true }))
         :set_speaker(_, speaker) if not speaker.is_complete() => "OK partial"
@@ -152,15 +156,18 @@ fn listing(day: [Listed]) -> Text {
 }
 
 // Returns what an OFF canceled, once the change is on disk. Nothing is kept of one that's refused.
-fn save(change: Change) -> List<Appointment> {
-  claim before State.apply(_, applied, _) { identical(applied, change) }
+fn save(change: Change, reference: Reference?) -> List<Appointment> {
+  claim before State.apply_once(_, applied, given, _) {
+    identical(applied, change) and given == reference
+  }
+
   claim if succeeds {
     saved_state.Database.change returned _
-      and any State.apply(_, _, _) returned canceled { identical(result, canceled) }
+      and any State.apply_once(_, _, _, _) returned canceled { identical(result, canceled) }
   }
 
   database.change(
     rules.no_caller(),
-    (state, tx) => state.apply(change, local_time.minute_of(tx.now)),
+    (state, tx) => state.apply_once(change, reference, local_time.minute_of(tx.now)),
   )
 }

@@ -973,6 +973,42 @@ test "a repeated BOOK doesn't book an absent therapist again, unless it was refu
   })
 }
 
+test "a reference is good for just its own command and values" {
+  with_server(() => {
+    book_three_tomorrow()
+    expect from_desk("REF c SPEAKER 7 12 0-41") == "OK partial"
+    expect from_desk("SPEAKER 7 30 0-41") == "OK"
+
+    // These share one connection, which stays open.
+    expect send("open", "SIGNIN {token}") == "OK"
+    cancel = "CANCEL 7 2027-03-02 09:00"
+    expect send("open", "REF c SPEAKER 7 12 0-41") == "OK partial"
+    expect send("open", "REF c SPEAKER 7 13 0-41") == "ERR reused"
+    expect send("open", "REF c SPEAKER 7 12 0-40") == "ERR reused"
+    expect send("open", "REF c {cancel}") == "ERR reused"
+    expect send("open", "REF c CANCEL 0 2027-03-02 09:00") == "ERR invalid"
+    expect send("open", "REF c_1 {cancel}") == "ERR invalid"
+    expect send("open", "REF {"c".repeat(65)} {cancel}") == "ERR invalid"
+    expect send("open", "REF  c SPEAKER 07 12 21-41,0-20") == "OK partial"
+
+    reply = write_bytes("open", each("REF d LIST 7 2027-03-02\n", "REF d\n", "REF c\n"), 1s)
+    expect reply.bytes() == "ERR unknown\n"
+    expect reply.is_closed()
+    expect from_desk("LIST 7 2027-03-02") == lines_of(booked: three_tomorrow)
+    expect_words(1, "lịch hẹn tiếp theo của bạn là lúc chín giờ sáng mai ở phòng ba")
+  })
+}
+
+test "an OFF that cancels nothing still saves its reference" {
+  with_server(() => {
+    off = "REF sick OFF 7 2027-03-02 00:00"
+    expect from_desk(off) == "OK 0"
+    expect from_desk(new_customer) == "OK"
+    expect from_desk(off) == "OK 0"
+    expect from_desk("LIST 7 2027-03-02") == "OK 1\n14:00 30 9 booked"
+  })
+}
+
 // This runs many times, with a crash, a power loss or a bad disk at each write in turn.
 test "whatever fails, a change and its reference are saved together" {
   with_server(() => {

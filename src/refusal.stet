@@ -7,3 +7,4 @@ pub type Refusal =
   | missing   // No appointment starts then.
   | canceled  // The appointment has been canceled already.
   | full      // The schedule has no room, and nothing in it started more than 90 days ago.
+  | reused    // The reference was saved with another command, or other values.

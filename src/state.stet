@@ -7,6 +7,7 @@ import ./clips { Clip }
 import ./hearing { hear, Heard }
 import ./local_time { Minute, start_of_day }
 import ./readings { lists_day, Marker, may_be_late }
+import ./receipts { Receipts, Reference }
 import ./refusal { Refusal }
 import ./schedule { Appointment, is_in_order, Schedule, Therapist }
 import ./sentences { Answer, meaning }
@@ -16,6 +17,7 @@ import ./style { Style }
 pub type State {
   pub schedule: Schedule = Schedule(),
   pub speakers: store.Table<Int, Speaker> = store.Table(),  // by their owners' numbers
+  pub receipts: Receipts = Receipts(),
 }
 
 pub State is store.Tables
@@ -171,6 +173,24 @@ pub fn State.apply(edit self, change: Change, now: Minute) -> List<Appointment> 
   }
 
   []
+}
+
+// Like `apply`, but a repeat changes nothing, and returns what its first try did.
+pub fn State.apply_once(
+  edit self,
+  change: Change,
+  reference: Reference?,
+  now: Minute,
+) -> List<Appointment> {
+  name = reference else return @apply(change, now)
+  if @receipts.get(name) is some(first) {
+    if first.change != change { fail Refusal.reused }
+    return first.canceled
+  }
+
+  canceled = @apply(change, now)
+  @receipts.add(name, change, canceled)
+  canceled
 }
 
 pub type Reply = say(List<Clip>) | cannot_say | no_speaker

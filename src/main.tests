@@ -1030,6 +1030,75 @@ test "whatever fails, a change and its reference are saved together" {
   })
 }
 
+test "a repeat isn't confirmed while its first try may still be lost" {
+  with_server(() => {
+    book_three_tomorrow()
+    off = "REF sick OFF 7 2027-03-02 00:00"
+    cases: List<(scenarios.DiskFault, Text)> = [
+      (:slow(60s), ""),
+      (:error, "ERR down"),
+      (:full, "ERR down"),
+    ]
+    (fault, unconfirmed) = each(cases)
+    set_disk_fault(fault)
+    for _ in 0..2 { expect from_desk(off) == unconfirmed }
+
+    set_disk_fault(:ok)
+    wait(1m)
+    expect from_desk(off) == lines_of(canceled: three_tomorrow)
+    power_loss()
+    start([])
+    expect from_desk("LIST 7 2027-03-02") == lines_of(canceled: three_tomorrow)
+  })
+}
+
+test "when desks use one reference at once, just one change is made" {
+  with_server(() => {
+    book_three_tomorrow()
+    lines = ["OFF 7 2027-03-02 12:00", "OFF 7 2027-03-02 12:00", "CANCEL 7 2027-03-02 14:00"]
+    replies = simulate(only: [], () => {
+      tasks.map_index(3, i => from_desk("REF same {lines[i]}", "desk-{i}"))
+    })
+
+    day = from_desk("LIST 7 2027-03-02")
+    if replies[2] == "OK" {
+      expect replies == ["ERR reused", "ERR reused", "OK"]
+      expect day == lines_of(three_tomorrow[..2], three_tomorrow[2..])
+    } else {
+      to_phone = lines_of(canceled: three_tomorrow[1..])
+      expect replies == [to_phone, to_phone, "ERR reused"]
+      expect day == lines_of(three_tomorrow[..1], three_tomorrow[1..])
+    }
+  })
+}
+
+test "a reference is kept until 10,000 more are saved, whatever the clock says" {
+  with_server(() => {
+    book_three_tomorrow()
+    first = "REF first CANCEL 7 2027-03-02 09:00"
+    expect from_desk(first) == "OK"
+    expect send("busy", "SIGNIN {token}") == "OK"
+    for batch in 0..99 {
+      lines = List.filled_by(101, at => "REF n{101 * batch + at} OFF 8 2027-03-02 00:00\n")
+      expect write_bytes("busy", lines.join(""), 10s).bytes() == "OK 0\n".repeat(101)
+    }
+
+    // None of these saves a reference, or renews one.
+    set_clock("14:00:00", "2028-03-01")
+    expect from_desk("OFF 8 2027-03-02 00:00") == "OK 0"
+    expect from_desk("REF refused CANCEL 8 2027-03-02 09:00") == "ERR missing"
+    expect from_desk("REF n1 OFF 8 2027-03-02 00:00") == "OK 0"
+    expect from_desk(first) == "OK"
+
+    power_loss()
+    start([])
+    expect from_desk(first) == "OK"
+    expect from_desk("REF last OFF 8 2027-03-02 00:00") == "OK 0"
+    expect from_desk(first) == "ERR canceled"
+    expect from_desk("REF n0 OFF 9 2027-03-02 00:00") == "ERR reused"
+  })
+}
+
 test "a made-up marker gets a true part or nothing" (made_up: u64, nudge: i16) {
   with_server(() => {
     book_whole_day()

@@ -91,11 +91,17 @@ with running_server():
     off = time.monotonic() - began
     assert off < 5, f"the largest OFF took {off:.1f} s"
 
+    # With the longest reference, it leaves the largest receipt.
+    off_once = f"REF {'z' * 64} OFF {THERAPIST} {sick_day} 00:00"
+    from_desk(*[f"REF n{n} BOOK {THERAPIST} {sick_day} {whole_day[n]} 1 999" for n in range(1440)])
+    assert lines_from(off_once) == all_canceled
+
 # That server was killed, and the next one has to know of every cancellation.
 with running_server() as server:
     for button in [1, 2, 3]:
         assert press(speaker, button, 1000 + button) == NO_APPOINTMENT
     assert lines_from(f"LIST {THERAPIST} {sick_day}") == all_canceled
+    assert lines_from(off_once) == all_canceled
 
     # Nearly a whole day is too many for a summary. None starts while this runs, even at midnight.
     tomorrow = datetime.datetime.now(now.tzinfo).date() + datetime.timedelta(days=1)

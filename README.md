@@ -135,7 +135,7 @@ These hold for every schedule and minute, given that the library's store and its
 - A datagram is taken as a press exactly when it's laid out as above. A press that's answered gets one reply, addressed to its sender, from the saved schedule and the clock as they are then.
 - The reply repeats the press's button, owner and tag. Its status is 2 exactly when the owner has no speaker, and 1 exactly when no phrasing fits. For button 4, it carries the next marker.
 
-**What the desk changes.** These rules are about appointments that aren't canceled. They don't promise that a canceled one stays in LIST, and a new booking for the same therapist and minute replaces it there.
+**What the desk changes.** These rules are about appointments that aren't canceled, and lines with a new reference or none. They don't promise that a canceled one stays in LIST, and a new booking for the same therapist and minute replaces it there.
 - No change to the saved schedule gives a therapist two appointments at once, and a new schedule has none. A command that's added later has to prove that too. Nothing checks a folder of data that some other program wrote.
 - A BOOK, CANCEL, OFF, MOVE or SPEAKER that's accepted does what its line says. It changes no other speaker, and no other appointment, apart from the one that a full schedule may forget. A CANCEL or MOVE is refused if no appointment starts at the time that it names.
 - A CANCEL or MOVE of an appointment that ended before today is refused as `past`. No command changes or removes such an appointment, unless a full schedule forgets it.
@@ -143,20 +143,26 @@ These hold for every schedule and minute, given that the library's store and its
 - A well-formed BOOK, CANCEL, OFF or MOVE is understood, and the schedule refuses it only for one of these reasons: the new appointment is over already or overlaps, the one named is missing or canceled, one that it would cancel ended before today, or the schedule is full and has nothing that started more than 90 days ago.
 - A change is made only on a connection whose token was accepted, and never by a press. It gets `OK` only after the store has said that it's saved.
 
+**A repeated line.**
+- A line whose reference is kept changes nothing at all. With the same command and values, it succeeds, and its reply is made from just what the first one was. Otherwise it's refused as `reused`.
+- A new reference is saved exactly when its change is accepted, and it's the one that's written in the line.
+- A reference stays as it was saved until 10,000 more have been, and is then dropped. The clock, repeats, refusals and lines without a reference don't count toward that.
+
 **What's forgotten.** These rules cover canceled appointments too, apart from one that a new booking replaces.
 - No change forgets an appointment while the schedule has room, whatever the clock says.
 - From a full schedule, a change can forget only the earliest, with the lowest therapist number in a tie, and only if it started more than 90 days ago. A command that's added later has to prove both rules too.
 
 ## What's only tested
-- That the store keeps what it has confirmed through a crash or a power failure, saves all of an OFF or none, and discards all of a refused move, even with speakers and other desks at work.
+- That the store keeps what it has confirmed through a crash or a power failure, saves all of an OFF or none, saves a change and its reference together, and discards all of a refused move, even with speakers and other desks at work.
 - The rest of the wording, such as how thirty minutes are said without *rưỡi* and the *hẹn* after a count, and which words go with which clip. No native speaker has checked those, or the listener.
 - That each datagram's bytes get from the socket to the code that reads and answers it, and that junk doesn't hold up a press. A flood that's faster than the server can read still loses presses.
-- That the desk's replies aren't held back, and that repeating an unconfirmed change settles it.
+- That the desk's replies aren't held back, that repeating an unconfirmed change settles it, and that a repeat isn't confirmed while its first try may still be lost.
+- Which references are well-formed, and whether a bad `REF` line gets `ERR unknown` or `ERR invalid`.
 - That each change is made to the saved schedule itself, with nothing else, and is given the right time, by which it judges what's past or over 90 days old. The proofs cover what the change does once it's given those.
 - That the token that's checked is the one in the SIGNIN line, and that a refusal reaches the desk with the right `ERR` word.
 - LIST and HEAR, how the lines of OFF's reply are written and sent, that a right token and a well-formed SPEAKER are accepted, and when `OK partial` is sent.
 
-src/main.tests also compares the whole server with a plain list of appointments, on generated commands, presses, stale markers and power failures.
+src/main.tests also compares the whole server with a plain list of appointments, on generated commands, presses, repeats, stale markers and power failures. slow/full.stet runs the built server on a full schedule. It takes a minute, so run it by hand, as its first line shows.
 
 ## The code
-A press goes from presses.stet (the socket) and datagrams.stet to state.stet. There buttons.stet, or readings.stet for button 4, finds the answer in schedule.stet, and speakers.stet chooses among the phrasings of sentences.stet, which are built from times.stet and numbers.stet. The desk's lines go through desk.stet and commands.stet, and state.stet applies the changes of changes.stet. whole_reading.stet has only proofs.
+A press goes from presses.stet (the socket) and datagrams.stet to state.stet. There buttons.stet, or readings.stet for button 4, finds the answer in schedule.stet, and speakers.stet chooses among the phrasings of sentences.stet, which are built from times.stet and numbers.stet. The desk's lines go through desk.stet and commands.stet, and state.stet applies the changes of changes.stet, unless receipts.stet already has their reference. whole_reading.stet has only proofs.

@@ -4,7 +4,7 @@ import ./changes { Change }
 import ./clips { Clip }
 import ./local_time { Minute, minute_named }
 import ./readings
-import ./receipts { is_reference, Reference }
+import ./receipts { Reference }
 import ./refusal { Refusal }
 import ./schedule { Appointment, Length, Room, Therapist }
 import ./speakers { Space, Speaker }
@@ -80,9 +80,10 @@ pub fn parse(line: [u8]) -> Command fails Refusal {
     }
   }
 
+  // So is one with a reference.
   claim every change: Change {
     every reference: Reference {
-      if line.utf8() is not none
+      if line.word_list().all(word => word.utf8() is not none)
           and change is not :set_speaker(_, _)
           and asks_once_for(line.word_list(), change, reference) {
         succeeds and result == :change(change, reference)
@@ -106,7 +107,8 @@ pub fn parse(line: [u8]) -> Command fails Refusal {
   }
 }
 
-// The change is read first, since `unknown` comes before a bad reference's `invalid`.
+// The change is read first, since `unknown` comes before a bad reference's `invalid`. The words are
+// bytes, since a reference that isn't UTF-8 is `invalid` too.
 fn parse_with_reference(words: [[u8]]) -> Command fails Refusal {
   [_, reference, ..] = words else fail :unknown
   change = parse_change(words[2..].map(word => word.utf8() else fail Refusal.unknown))

@@ -104,6 +104,12 @@ fn run(command: Command) -> Text {
       }
   }
 
+  // The reply to any other change depends only on its line, so a repeat gets the same one.
+  claim if succeeds and command is :change(change, _) and change is not :off(_, _) {
+    is_partial = change is :set_speaker(_, speaker) and not speaker.is_complete()
+    result == if is_partial { "OK partial" } else { "OK" }
+  }
+
   match command {
     :change(change, reference) => {
       canceled = save(change, reference)

@@ -7,7 +7,7 @@ const max_receipts = 10_000
 
 pub type Reference = Text where is_reference(it)
 
-pub fn is_reference(word: [u8]) -> Bool {
+fn is_reference(word: [u8]) -> Bool {
   1 <= word.size <= 64 and word.all(byte => byte is 'A'..='Z' | 'a'..='z' | '0'..='9' | '-')
 }
 
@@ -28,6 +28,20 @@ pub type Receipts {
 pub Receipts is store.Tables
 
 pub fn Receipts.new() -> Receipts { Receipts {} }
+
+pub spec fn Receipts.row(self, reference: Text) -> Receipt? { @kept.row(reference) }
+
+// Whether it's among the last 10,000 to be saved.
+pub spec fn Receipts.is_recent(self, receipt: Receipt) -> Bool {
+  @total - 10_000 <= receipt.number < @total
+}
+
+// Whether every older reference counts as new. `State.rules` has every change keep this.
+pub spec fn Receipts.are_all_recent(self) -> Bool {
+  every reference: Text {
+    if @row(reference) is some(receipt) { @is_recent(receipt) }
+  }
+}
 
 pub fn Receipts.get(self, reference: Reference) -> Receipt? { @kept.get(reference) }
 

@@ -55,10 +55,20 @@ pub State is saved_state.Stored {
         }
       }
     }
+
+    // A receipt stays as it is while it's among the last 10,000, and no longer.
+    proved require every reference: Text {
+      if before.receipts.row(reference) is some(receipt) and after.receipts.is_recent(receipt) {
+        identical(after.receipts.row(reference), some(receipt))
+      }
+    }
+
+    proved require if before.receipts.are_all_recent() { after.receipts.are_all_recent() }
   }
 }
 
 pub proof fn new_state_has_no_overlaps() { claim State {}.schedule.has_no_overlaps() }
+pub proof fn new_state_has_no_old_receipts() { claim State {}.receipts.are_all_recent() }
 
 pub const database = saved_state.Database<State>.new()
 
@@ -182,6 +192,46 @@ pub fn State.apply_once(
   reference: Reference?,
   now: Minute,
 ) -> List<Appointment> {
+  spec kept = if reference is some(given) { (old @receipts).row(given) } else { none }
+
+  // A line whose reference is kept can't undo anybody's work, or renew that reference.
+  claim if kept is not none { identical(self, old self) }
+  claim if kept is some(receipt) {
+    if receipt.change == change {
+      succeeds and result == receipt.canceled
+    } else {
+      fails Refusal(:reused)
+    }
+  }
+
+  // Any other line does just what `apply` does, so the claims of that hold here too.
+  claim before State.apply(found, applied, at) {
+    identical(found, old self) and identical(applied, change) and at == now
+  }
+
+  claim if succeeds and kept is none {
+    any State.apply(left, _, _) returned listed {
+      result == listed
+        and identical(@schedule, left.schedule)
+        and identical(@speakers, left.speakers)
+    }
+  }
+
+  claim if fails Refusal(reason) and kept is none {
+    any State.apply(_, _, _) failed given { given == reason }
+  }
+
+  // A new reference is saved, with all that a repeat needs, exactly when its change is accepted.
+  claim if succeeds and kept is none and reference is some(given) {
+    @receipts.total == old @receipts.total + 1
+      and @receipts.row(given) is some(receipt)
+      and receipt.number == old @receipts.total
+      and identical(receipt.change, change)
+      and receipt.canceled == result
+  } else {
+    identical(@receipts, old @receipts)
+  }
+
   name = reference else return @apply(change, now)
   if @receipts.get(name) is some(first) {
     if first.change != change { fail Refusal.reused }

@@ -11,7 +11,7 @@ A speaker gets the fullest of three phrasings that it has the clips and the spac
 A speaker without *rưỡi* says thirty minutes as it says any others: *hai giờ ba mươi chiều*, *một tiếng ba mươi phút*.
 
 ## Running it
-Build it with `stet build`, and then, in bash:
+Build it with `stet build`. The first start creates the data folder. In bash:
 
     token=$(od -An -N16 -tx1 /dev/urandom | tr -d ' ')
     DESK_TOKENS=desk:$token tmp/main --listen 127.0.0.1:7000 --desk 127.0.0.1:7001 --data data &
@@ -28,6 +28,14 @@ Then press their first button:
     exec 4<> /dev/udp/127.0.0.1/7000
     printf 'P\x01\x00\x07\x00\x01' >&4
     dd bs=512 count=1 status=none <&4 | od -An -tu1  # 82 1 0 7 0 1 0 33 29 2 17 20 23 27 28 2 11 16
+
+For every start after the first, add `DATA_THERE=1`:
+
+    DATA_THERE=1 DESK_TOKENS=desk:$token tmp/main --listen 127.0.0.1:7000 --desk 127.0.0.1:7001 --data data &
+
+If the folder is missing or empty, as when its disk isn't mounted, the server then exits with code 2, and never prints `listening`.
+
+Leaving that out has a limit, since the server can't tell a missing folder from its first start. It starts with an empty schedule, and only its log says so. OFF and LIST then say `OK 0` for a therapist who has customers, their times can be booked again, and speakers beep.
 
 Nothing is encrypted and presses aren't signed, so keep both ports on the cooperative's own network. All times are Vietnam's, by the server's clock.
 
@@ -160,6 +168,7 @@ These hold for every schedule and minute, given that the library's store and its
 - Which references are well-formed, and whether a bad `REF` line gets `ERR unknown` or `ERR invalid`.
 - That each change is made to the saved schedule itself, with nothing else, and is given the right time, by which it judges what's past or over 90 days old. The proofs cover what the change does once it's given those.
 - That the token that's checked is the one in the SIGNIN line, and that a refusal reaches the desk with the right `ERR` word.
+- That `DATA_THERE=1` refuses a missing or empty folder.
 - LIST and HEAR, how the lines of OFF's reply are written and sent, that a right token and a well-formed SPEAKER are accepted, and when `OK partial` is sent.
 
 src/main.tests also compares the whole server with a plain list of appointments, on generated commands, presses, repeats, stale markers and power failures. slow/full.stet runs the built server on a full schedule. It takes a minute, so run it by hand, as its first line shows.

@@ -1,10 +1,11 @@
 // These tests run the real main on a simulated network, disk and clock. Each starts on 2027-03-01,
 // just after 16:00 in Vietnam.
+import io
 import tasks
 import time
 import server/scenarios {
-  checkpoint, close, kill, move_clock, power_loss, send_sigterm, set_disk_fault, start,
-  udp_connect_to, wait, write_bytes, write_bytes_until,
+  checkpoint, close, kill, main_host, move_clock, power_loss, run_command, send_sigterm,
+  set_disk_fault, start, udp_connect_to, wait, write_bytes, write_bytes_until,
 }
 import ./clips { Clip, transcript }
 import ./sentences { Answer }
@@ -1201,6 +1202,25 @@ test "a press is answered as soon as ever, whatever else has arrived" (one: Stra
     // The simulated socket holds 256 datagrams.
     send_burst(List.filled_by(200, at => if at % 2 == 0 { one.bytes() } else { other.bytes() }))
     expect time_a_press() == when_quiet
+  })
+}
+
+test "with DATA_THERE=1, the server starts only on the folder that an earlier start wrote" {
+  with_server(() => {
+    book_three_tomorrow()
+    send_sigterm()
+    main_host().run_function(() => io.make_folders("empty"))
+
+    // A refused start mustn't leave anything that the next one takes for a schedule.
+    for folder in ["missing", "missing", "empty", "empty"] {
+      refused =
+        run_command("DATA_THERE=1 --listen 127.0.0.1:7000 --desk 127.0.0.1:8090 --data {folder}")
+      expect refused.exit_code == 2 and refused.stdout == ""
+      expect refused.stderr.contains("DATA_THERE")
+    }
+
+    start(["DATA_THERE=1"])
+    expect from_desk("LIST 7 2027-03-02") == lines_of(booked: three_tomorrow)
   })
 }
 

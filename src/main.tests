@@ -1,41 +1,24 @@
-// These tests run the real main on a simulated network, disk and clock. Each starts on 2027-03-01,
-// just after 16:00 in Vietnam.
+// Scenes, which run the real main. Their helpers are in scenes/.
 import io
 import tasks
-import time
 import server/scenarios {
-  checkpoint, close, kill, main_host, move_clock, power_loss, run_command, send_sigterm,
-  set_disk_fault, start, udp_connect_to, wait, write_bytes, write_bytes_until,
+  checkpoint, kill, main_host, move_clock, power_loss, run_command, send_sigterm, set_disk_fault,
+  start, udp_connect_to, wait, write_bytes, write_bytes_until,
 }
 import ./clips { Clip, transcript }
 import ./sentences { Answer }
 import ./style { Style }
+import ./scenes/clients {
+  exchange, expect_beep, expect_reading, expect_words, from_desk, hear, hear_part, hear_parts,
+  lines_of, send, set_clock, token, with_server,
+}
+import ./scenes/fixtures {
+  at_four, at_half_past_four, at_six, book_evening, book_half_past_two, book_sick_day,
+  book_three_tomorrow, book_whole_day, five_on, nine_to_ten, one_tomorrow, sick_day, three_left,
+  three_tomorrow, two_thirty_on,
+}
 
 with scenarios
-
-const token = "0123456789abcdef0123456789abcdef"
-
-fn with_server(scenario: fn()) {
-  scenarios.run(
-    main,
-    settings: ["DESK_TOKENS=lan:{token}", "--listen", "127.0.0.1:7000", "--desk", "127.0.0.1:8090"],
-    scenario,
-  )
-}
-
-// Sends a line on the named connection, which stays open. Returns the reply, which is empty if
-// there wasn't one.
-fn send(connection: Str, line: Str) -> Text {
-  write_bytes(connection, "{line}\n", 10s).bytes().utf8_lossy().trim_end()
-}
-
-// Signs in on a new connection for one command.
-fn from_desk(line: Str, connection: Str = "desk") -> Text {
-  signed_in = send(connection, "SIGNIN {token}")
-  reply = if signed_in == "OK" { send(connection, line) } else { signed_in }
-  close(connection)
-  reply
-}
 
 test "nothing is run for a client that hasn't signed in" {
   with_server(() => {
@@ -201,29 +184,6 @@ test "the desk registers a speaker, and reads what it would say" {
   })
 }
 
-// Sends a datagram from the named speaker, and returns the one that comes back, if any.
-fn exchange(bytes: [u8], speaker: Str = "speaker") -> List<u8> {
-  udp_connect_to(speaker, 7000)
-  write_bytes(speaker, bytes, 1s).bytes()
-}
-
-// Presses a button, and returns the words that the speaker plays.
-fn hear(therapist: u8, button: u8, speaker: Str = "speaker") -> Text {
-  reply = exchange(['P', button, 0, therapist, 1, 2], speaker)
-  expect reply.starts_with(['R', button, 0, therapist, 1, 2, 0])
-  transcript(reply[7..].map(number => Clip.all[number]))
-}
-
-const at_half_past_four = "lịch hẹn tiếp theo lúc bốn giờ rưỡi chiều phòng ba"
-const at_six = "lịch hẹn tiếp theo lúc sáu giờ tối phòng mười lăm"
-
-// Therapist 7's speaker has no clip for "nay", so it uses the short style for today.
-fn book_evening() {
-  expect from_desk("SPEAKER 7 30 0-25,27-41") == "OK"
-  expect from_desk("BOOK 7 2027-03-01 16:30 60 3") == "OK"
-  expect from_desk("BOOK 7 2027-03-01 18:00 45 15") == "OK"
-}
-
 test "each button is answered as the afternoon goes by" {
   with_server(() => {
     book_evening()
@@ -245,21 +205,7 @@ test "each button is answered as the afternoon goes by" {
   })
 }
 
-// Sets the server's clock to a time in Vietnam, such as 14:30:00.
-fn set_clock(clock: Str, date: Str = "2027-03-01") {
-  moment = time.parse("{date}T{clock}+07:00") else panic("that's a time")
-  move_clock(Duration.from_ms(moment.ms() - Clock.now().ms()))  // It moves by whole milliseconds.
-  expect Clock.now().ms() == moment.ms()
-}
-
 const in_room_three = "bạn đang có hẹn ở phòng ba đến ba giờ ba mươi phút chiều nay"
-const at_four = "lịch hẹn tiếp theo của bạn là lúc bốn giờ chiều nay ở phòng mười lăm"
-
-fn book_half_past_two() {
-  set_clock("14:00:00")
-  expect from_desk("SPEAKER 7 30 0-41") == "OK"
-  expect from_desk("BOOK 7 2027-03-01 14:30 60 3") == "OK"
-}
 
 test "the next button tells of the last appointment until it's over" {
   with_server(() => {
@@ -375,17 +321,6 @@ fn book_tomorrow() {
   expect from_desk("BOOK 7 2027-03-02 14:30 60 25") == "OK"
 }
 
-// Checks both what therapist 7's button plays and what HEAR shows.
-fn expect_words(button: u8, words: Str) {
-  expect hear(7, button) == words
-  expect from_desk("HEAR 7 {button}") == "OK {words}"
-}
-
-fn expect_beep(button: u8) {
-  expect exchange(['P', button, 0, 7, 0, 9]) == ['R', button, 0, 7, 0, 9, 1]
-  expect from_desk("HEAR 7 {button}") == "ERR cannot_say"
-}
-
 test "the break button says what button 1 says if the break's length doesn't fit" {
   with_server(() => {
     book_tomorrow()
@@ -444,39 +379,6 @@ test "a speaker without rưỡi says ba mươi, and isn't partial for that alone
   })
 }
 
-// It's 08:00, and therapist 7 has three appointments today and one tomorrow.
-fn book_whole_day(space: Int = 13) {
-  set_clock("08:00:00")
-  expect from_desk("SPEAKER 7 {space} 0-41") == if space < 21 { "OK partial" } else { "OK" }
-  for details in ["01 09:00 60 3", "01 14:30 60 25", "01 17:00 90 4", "02 08:00 60 11"] {
-    expect from_desk("BOOK 7 2027-03-{details}") == "OK"
-  }
-}
-
-// Presses button 4. Returns the words that the speaker plays, or "beep", and the next marker.
-fn hear_part(marker: u64, therapist: u8 = 7, speaker: Str = "speaker") -> (Text, u64) {
-  var press: List<u8> = ['P', 4, 0, therapist, 1, 2]
-  press.put_be64(marker)
-  reply = exchange(press, speaker)
-  expect reply.starts_with(['R', 4, 0, therapist, 1, 2])
-  next = reply.be64(7) else panic("the reply has no marker")
-  if reply[6] == 1 and reply.size == 15 { return ("beep", next) }
-  expect reply[6] == 0
-  (transcript(reply[15..].map(number => Clip.all[number])), next)
-}
-
-// The parts from this marker on, until one comes with a marker of zeros.
-fn hear_parts(marker: u64, therapist: u8 = 7, speaker: Str = "speaker") -> List<Text> {
-  (words, next) = hear_part(marker, therapist, speaker)
-  if next == 0 { [words] } else { [words] + hear_parts(next, therapist, speaker) }
-}
-
-// Checks both what button 4 plays and what HEAR shows.
-fn expect_reading(parts: List<Text>, therapist: u8 = 7) {
-  expect hear_parts(0, therapist) == parts
-  expect from_desk("HEAR {therapist} 4") == "OK {parts.size}\n{parts.join("\n")}"
-}
-
 test "button 4 reads a summary, and then each of the day's appointments" {
   with_server(() => {
     book_whole_day(space: 30)
@@ -488,11 +390,6 @@ test "button 4 reads a summary, and then each of the day's appointments" {
     ])
   })
 }
-
-const three_left = "bạn còn ba hẹn đến sáu giờ ba mươi phút tối nay"
-const nine_to_ten = "hẹn lúc chín giờ sáng phòng ba đến mười giờ sáng"
-const two_thirty_on = "hẹn hai giờ rưỡi chiều phòng hai lăm đến ba giờ rưỡi chiều"
-const five_on = "hẹn lúc năm giờ chiều phòng bốn đến sáu giờ rưỡi tối"
 
 test "with less space, a part is briefer, then loses its end, and then is beeped for" {
   with_server(() => {
@@ -560,8 +457,6 @@ test "the appointment under way is beeped for sooner than told with no time" {
     expect_reading(["beep", "bạn còn hai hẹn", "beep", "hẹn năm giờ chiều phòng bốn"])
   })
 }
-
-const one_tomorrow = "mai bạn còn một hẹn đến chín giờ sáng mai"
 
 test "once today is done, button 4 reads tomorrow, and then says that there's no more" {
   with_server(() => {
@@ -704,21 +599,6 @@ test "speakers that read the day during a move hear the old time or the new, onc
     expect heard.all(parts => parts == [two_thirty_on, five_on] or parts == [eleven_on, five_on])
     expect hear_parts(marker) == [eleven_on, five_on]
   })
-}
-
-// It's 08:00. Therapist 7 has four appointments today, the last of which runs past midnight, and
-// one tomorrow. Therapist 8 has one today, and no speaker.
-fn book_sick_day() {
-  book_whole_day(space: 30)
-  expect from_desk("BOOK 7 2027-03-01 23:30 60 6") == "OK"
-  expect from_desk("BOOK 8 2027-03-01 14:30 60 25") == "OK"
-}
-
-const sick_day = ["09:00 60 3", "14:30 60 25", "17:00 90 4", "23:30 60 6"]
-
-fn lines_of(booked: [Str] = [], canceled: [Str] = []) -> Text {
-  lines = booked.map(it => "\n{it} booked") + canceled.map(it => "\n{it} canceled")
-  "OK {lines.size}{lines.join("")}"
 }
 
 test "OFF cancels a therapist's whole day, lists it, and touches nobody else's" {
@@ -902,15 +782,6 @@ test "speakers that ask during an OFF hear the whole day or none of it" {
     expect hear_part(0).0 == one_tomorrow
   })
 }
-
-// It's 14:00, and therapist 7 has three appointments tomorrow.
-fn book_three_tomorrow() {
-  set_clock("14:00:00")
-  expect from_desk("SPEAKER 7 30 0-41") == "OK"
-  for details in three_tomorrow { expect from_desk("BOOK 7 2027-03-02 {details}") == "OK" }
-}
-
-const three_tomorrow = ["09:00 60 3", "12:00 60 4", "14:00 60 25"]
 
 test "a booking made while the clock is a year ahead erases nothing" {
   with_server(() => {
@@ -1236,6 +1107,7 @@ test "a shutdown doesn't wait for an idle desk" {
 // The model's times are in minutes since 2027-03-01 began. It has two therapists, and starts on
 // either side of midnight, so that steps often meet.
 type Who = Int where 7 <= it <= 8
+
 type Slot = Int where 0 <= it <= 5
 type Minutes = Int where 1 <= it <= 45
 type Row = Int where 0 <= it <= 3  // which of the model's visits to name, if it has so many
@@ -1259,6 +1131,7 @@ fn clock_of(minute: Int) -> Text {
 }
 
 fn Visit.name(self) -> Text { "{@who} {date_of(@start)} {clock_of(@start)}" }
+
 fn Visit.details(self) -> Text { "{@name()} {@length} {@room}" }
 
 type Model {
@@ -1500,10 +1373,8 @@ fn Errand.line(self) -> Text {
 }
 
 type Label = a | b | c | d
-
 type Happening = bare(Errand) | labeled(Label, Errand) | next_day | lose_power
 type Happenings = List<Happening> where it.size <= 12
-
 type Office { model: Model, is_mute: Bool = false, accepted: Map<Label, (Errand, Text)> = Map() }
 
 fn Office.run(edit self, errand: Errand) -> Text {

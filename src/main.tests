@@ -2,8 +2,8 @@
 import io
 import tasks
 import server/scenarios {
-  checkpoint, kill, main_host, move_clock, power_loss, run_command, send_sigterm, set_disk_fault,
-  start, udp_connect_to, wait, write_bytes, write_bytes_until,
+  checkpoint, main_host, move_clock, power_loss, run_command, send_sigterm, set_disk_fault, start,
+  udp_connect_to, wait, write_bytes,
 }
 import ./clips { Clip, transcript }
 import ./sentences { Answer }
@@ -14,22 +14,11 @@ import ./scenes/clients {
 }
 import ./scenes/fixtures {
   at_four, at_half_past_four, at_six, book_evening, book_half_past_two, book_sick_day,
-  book_three_tomorrow, book_whole_day, five_on, nine_to_ten, one_tomorrow, sick_day, three_left,
-  three_tomorrow, two_thirty_on,
+  book_three_tomorrow, book_whole_day, five_on, new_customer, nine_to_ten, one_tomorrow, sick_day,
+  three_left, three_tomorrow, two_thirty_on,
 }
 
 with scenarios
-
-test "nothing is run for a client that hasn't signed in" {
-  with_server(() => {
-    booking = "BOOK 7 2027-03-01 17:00 60 3"
-    first_line = each(booking, "SIGNIN", "SIGNIN lan", "SIGNIN {token}0")
-    reply = write_bytes("stranger", "{first_line}\n{booking}\n", 1s)
-    expect reply.bytes() == "ERR denied\n"
-    expect reply.is_closed()
-    expect from_desk(booking) == "OK"
-  })
-}
 
 test "a booking survives a power failure" {
   with_server(() => {
@@ -47,87 +36,6 @@ test "a booking that can't be saved isn't confirmed" {
     expect from_desk("BOOK 7 2027-03-01 17:00 60 3") == "ERR down"
     set_disk_fault(:ok)
     expect from_desk("BOOK 7 2027-03-01 17:00 60 3") == "OK"
-  })
-}
-
-test "when desks book the same therapist at once, only one succeeds" {
-  with_server(() => {
-    replies = simulate(only: [], () => {
-      tasks.map_index(3, i => from_desk("BOOK 7 2027-03-01 17:0{i} 60 3", "desk-{i}"))
-    })
-
-    expect replies.sorted() == ["ERR overlap", "ERR overlap", "OK"]
-  })
-}
-
-test "a line that isn't a command closes the connection, and the lines after it aren't run" {
-  with_server(() => {
-    expect send("lost", "SIGNIN {token}") == "OK"
-    reply = write_bytes("lost", "HELLO\nBOOK 7 2027-03-01 17:00 60 3\n", 1s)
-    expect reply.bytes() == "ERR unknown\n"
-    expect reply.is_closed()
-    expect from_desk("BOOK 7 2027-03-01 17:00 60 3") == "OK"
-  })
-}
-
-// Lines that book therapist 7 for a minute each, from 17:00 on.
-fn batch_of(count: Int) -> Text {
-  List.filled_by(count, at => "BOOK 7 2027-03-01 17:{at.zero_pad(2)} 1 3\n").join("")
-}
-
-test "a saved change is confirmed without waiting for the lines that were sent after it" {
-  with_server(() => {
-    expect send("desk", "SIGNIN {token}") == "OK"
-    set_disk_fault(:slow(1s))
-    expect write_bytes("desk", batch_of(30), 10s).bytes() == "OK\n"
-  })
-}
-
-type BatchSize = Int where 1 <= it <= 20
-type Seconds = Int where 0 <= it <= 10
-type Stop = shutdown | crash | power_failure
-
-test "however a batch is cut short, at most one saved change goes unconfirmed" (
-  count: BatchSize,
-  seconds: Seconds,
-  stop: Stop,
-) {
-  with_server(() => {
-    expect send("desk", "SIGNIN {token}") == "OK"
-    set_disk_fault(:slow(1s))
-
-    // The desk reads all along, since a reset would discard the replies that it hadn't read.
-    (replies, _) = tasks.all(
-      () => write_bytes_until("desk", batch_of(count), 30s, _ => false).bytes(),
-      () => {
-        wait(1s * seconds + 500ms)
-        match stop {
-          :shutdown => send_sigterm()
-          :crash => kill()
-          :power_failure => power_loss()
-        }
-      },
-    )
-    set_disk_fault(:ok)
-    start([])
-    confirmed = replies.utf8_lossy().count("OK\n")
-    saved = from_desk("LIST 7 2027-03-01", "later").count("booked")
-    expect confirmed <= saved <= confirmed + 1
-  })
-}
-
-test "the desk cancels and moves appointments, and a refused move changes nothing" {
-  with_server(() => {
-    for clock in ["17:00", "18:00", "19:00"] {
-      expect from_desk("BOOK 7 2027-03-01 {clock} 60 3") == "OK"
-    }
-
-    expect from_desk("CANCEL 7 2027-03-01 17:00") == "OK"
-    expect from_desk("MOVE 7 2027-03-01 17:00 8 2027-03-01 17:00 60 3") == "ERR canceled"
-    expect from_desk("MOVE 7 2027-03-01 18:00 7 2027-03-01 18:30 60 3") == "ERR overlap"
-    expect from_desk("MOVE 7 2027-03-01 19:00 7 2027-03-01 19:00 90 4") == "OK"
-    expect from_desk("LIST 7 2027-03-01")
-      == "OK 3\n17:00 60 3 canceled\n18:00 60 3 booked\n19:00 90 4 booked"
   })
 }
 
@@ -274,44 +182,6 @@ test "a walk-in that's booked after its start is announced" {
     expect hear(7, 1) == at_four
     expect from_desk("BOOK 7 2027-03-01 14:30 60 3") == "OK"
     expect hear(7, 1) == in_room_three
-  })
-}
-
-test "yesterday's appointment can't be canceled or moved, but today's no-show can" {
-  with_server(() => {
-    set_clock("08:00:00")
-    for date in ["2027-03-01", "2027-03-02"] {
-      expect from_desk("BOOK 8 {date} 09:00 60 3") == "OK"
-    }
-
-    set_clock("08:00:00", "2027-03-02")
-    expect from_desk("CANCEL 8 2027-03-01 09:00") == "ERR past"
-    for clock in ["09:30", "11:00"] {  // The first would overlap, and the second is free.
-      expect from_desk("MOVE 8 2027-03-01 09:00 8 2027-03-02 {clock} 60 3") == "ERR past"
-    }
-
-    for date in ["2027-03-01", "2027-03-02"] {
-      expect from_desk("LIST 8 {date}") == "OK 1\n09:00 60 3 booked"
-    }
-
-    expect from_desk("CANCEL 8 2027-03-01 10:00") == "ERR missing"
-    set_clock("23:59:00", "2027-03-02")
-    expect from_desk("CANCEL 8 2027-03-02 09:00") == "OK"
-    set_clock("08:00:00", "2027-03-03")
-    expect from_desk("CANCEL 8 2027-03-02 09:00") == "ERR canceled"
-    expect from_desk("MOVE 8 2027-03-02 09:00 8 2027-03-03 09:00 60 3") == "ERR canceled"
-  })
-}
-
-test "an appointment that ends at midnight is yesterday's, and one that ends after it is today's" {
-  with_server(() => {
-    expect from_desk("BOOK 9 2027-03-01 23:00 60 3") == "OK"
-    for who in 10..=11 { expect from_desk("BOOK {who} 2027-03-01 23:00 61 3") == "OK" }
-    set_clock("00:00:00", "2027-03-02")
-    expect from_desk("CANCEL 9 2027-03-01 23:00") == "ERR past"
-    set_clock("12:00:00", "2027-03-02")
-    expect from_desk("CANCEL 10 2027-03-01 23:00") == "OK"
-    expect from_desk("MOVE 11 2027-03-01 23:00 11 2027-03-02 13:00 60 3") == "OK"
   })
 }
 
@@ -601,108 +471,6 @@ test "speakers that read the day during a move hear the old time or the new, onc
   })
 }
 
-test "OFF cancels a therapist's whole day, lists it, and touches nobody else's" {
-  with_server(() => {
-    book_sick_day()
-    all_four = """
-      OK 4
-      09:00 60 3 canceled
-      14:30 60 25 canceled
-      17:00 90 4 canceled
-      23:30 60 6 canceled
-      """
-    expect from_desk("OFF 7 2027-03-01 00:00") == all_four
-    expect from_desk("LIST 7 2027-03-01") == all_four
-    power_loss()
-    start([])
-    expect from_desk("LIST 7 2027-03-01") == all_four
-    expect from_desk("LIST 8 2027-03-01") == "OK 1\n14:30 60 25 booked"
-    expect_words(1, "lịch hẹn tiếp theo của bạn là lúc tám giờ sáng mai ở phòng mười một")
-  })
-}
-
-test "OFF cancels what starts at its time or after, and keeps what began earlier" {
-  with_server(() => {
-    book_sick_day()
-    (clock, kept) = each(("14:30", 1), ("14:31", 2))
-    expect from_desk("OFF 7 2027-03-01 {clock}") == lines_of(canceled: sick_day[kept..])
-    expect from_desk("LIST 7 2027-03-01") == lines_of(sick_day[..kept], sick_day[kept..])
-  })
-}
-
-test "OFF lists only what it canceled itself, and needs no speaker" {
-  with_server(() => {
-    book_sick_day()
-    expect from_desk("CANCEL 7 2027-03-01 17:00") == "OK"
-    expect from_desk("OFF 7 2027-03-01 12:00") == "OK 2\n14:30 60 25 canceled\n23:30 60 6 canceled"
-    expect from_desk("OFF 7 2027-03-01 12:00") == "OK 0"
-    expect from_desk("OFF 9 2027-03-01 00:00") == "OK 0"
-    expect from_desk("OFF 8 2027-03-01 00:00") == "OK 1\n14:30 60 25 canceled"
-  })
-}
-
-test "a late OFF cancels what's over or under way, unless it began before the time given" {
-  with_server(() => {
-    book_sick_day()
-    set_clock("15:00:00")
-    (clock, kept, words) = each(
-      ("09:00", 0, "mời bạn đến phòng mười một lúc tám giờ sáng mai"),
-      ("15:00", 2, "bạn đang có hẹn ở phòng hai mươi lăm đến ba giờ ba mươi phút chiều nay"),
-    )
-    expect from_desk("OFF 7 2027-03-01 {clock}") == lines_of(canceled: sick_day[kept..])
-    expect_words(2, words)
-  })
-}
-
-test "OFF keeps an appointment that runs into its date, and doesn't block the day" {
-  with_server(() => {
-    book_sick_day()
-    expect from_desk("OFF 7 2027-03-02 00:00") == "OK 1\n08:00 60 11 canceled"
-    expect from_desk("LIST 7 2027-03-01") == lines_of(booked: sick_day)
-    expect from_desk("BOOK 7 2027-03-02 08:00 30 2") == "OK"
-  })
-}
-
-test "a reading ends in silence after OFF, and the next one has what's left" {
-  with_server(() => {
-    book_sick_day()
-    (words, marker) = hear_part(hear_part(0).1)
-    expect words == "hẹn lúc chín giờ sáng nay ở phòng ba đến mười giờ sáng nay"
-    expect from_desk("OFF 7 2027-03-01 12:00") == lines_of(canceled: sick_day[1..])
-    expect hear_part(marker) == ("", 0)
-    expect_reading(["bạn còn một hẹn đến mười giờ sáng nay", words])
-  })
-}
-
-test "an OFF that's mistyped, or from a stranger, cancels nothing" {
-  with_server(() => {
-    book_sick_day()
-    for details in ["0 2027-03-01 09:00", "7 2027-04-31 09:00", "7 2027-03-01 24:00"] {
-      expect from_desk("OFF {details}") == "ERR invalid"
-    }
-
-    expect send("lost", "SIGNIN {token}") == "OK"
-    reply = write_bytes("lost", "OFF 7 2027-03-01\n", 1s)
-    expect reply.bytes() == "ERR unknown\n"
-    expect reply.is_closed()
-    expect send("stranger", "OFF 7 2027-03-01 00:00") == "ERR denied"
-    expect from_desk("LIST 7 2027-03-01") == lines_of(booked: sick_day)
-  })
-}
-
-test "OFF is refused whole if it would cancel an appointment that ended before today" {
-  with_server(() => {
-    book_sick_day()
-    set_clock("00:00:00", "2027-03-02")
-    for clock in ["00:00", "17:00"] { expect from_desk("OFF 7 2027-03-01 {clock}") == "ERR past" }
-    expect from_desk("LIST 7 2027-03-01") == lines_of(booked: sick_day)
-
-    // An earlier date is no reason by itself.
-    expect from_desk("OFF 7 2027-03-01 17:01") == "OK 1\n23:30 60 6 canceled"
-    expect from_desk("OFF 7 2027-02-28 00:00") == "OK 0"
-  })
-}
-
 // This runs many times, with a crash, a power loss or a bad disk at each write in turn.
 test "whatever fails, OFF cancels all or nothing, and a confirmed one is kept" {
   with_server(() => {
@@ -747,140 +515,6 @@ test "an OFF that wasn't confirmed is settled by sending it again, and LIST then
   })
 }
 
-test "when desks act at once, each cancellation is reported to just one of them" {
-  with_server(() => {
-    book_sick_day()
-    lines = ["OFF 7 2027-03-01 00:00", "OFF 7 2027-03-01 12:00", "CANCEL 7 2027-03-01 17:00"]
-    replies = simulate(only: [], () => tasks.map_index(3, i => from_desk(lines[i], "desk-{i}")))
-
-    var reported = replies[..2].flat_map(reply => reply.lines()[1..].map(line => Text(line)))
-    if replies[2] == "OK" {
-      reported.push("17:00 90 4 canceled")
-    } else {
-      expect replies[2] == "ERR canceled"
-    }
-
-    expect reported.sorted() == sick_day.map(it => "{it} canceled")
-    expect from_desk("LIST 7 2027-03-01") == lines_of(canceled: sick_day)
-  })
-}
-
-test "speakers that ask during an OFF hear the whole day or none of it" {
-  with_server(() => {
-    book_sick_day()
-    four_left = "bạn còn bốn hẹn đến không giờ ba mươi phút sáng mai"
-    expect hear_part(0).0 == four_left
-    (reply, heard) = simulate(
-      only: [],
-      () => tasks.all(
-        () => from_desk("OFF 7 2027-03-01 00:00"),
-        () => tasks.map_index(2, i => List.filled_by(3, _ => hear_part(0, 7, "speaker-{i}").0)),
-      ),
-    )
-    expect reply == lines_of(canceled: sick_day)
-    expect heard.flatten().all(words => words == four_left or words == one_tomorrow)
-    expect hear_part(0).0 == one_tomorrow
-  })
-}
-
-test "a booking made while the clock is a year ahead erases nothing" {
-  with_server(() => {
-    book_three_tomorrow()
-    set_clock("14:05:00", "2028-03-01")
-    expect from_desk("BOOK 7 2028-03-02 11:00 60 3") == "OK"
-    set_clock("14:10:00")
-    expect from_desk("LIST 7 2027-03-02") == lines_of(booked: three_tomorrow)
-    expect_words(1, "lịch hẹn tiếp theo của bạn là lúc chín giờ sáng mai ở phòng ba")
-  })
-}
-
-const new_customer = "BOOK 7 2027-03-02 14:00 30 9"
-
-test "a repeated CANCEL leaves the customer that another desk has booked since" {
-  with_server(() => {
-    book_three_tomorrow()
-    cancel = "CANCEL 7 2027-03-02 14:00"
-    expect from_desk("REF a-1 {cancel}") == "OK"
-    expect from_desk(new_customer, "other") == "OK"
-    expect from_desk("REF a-1 {cancel}") == "OK"
-    expect from_desk("LIST 7 2027-03-02") == lines_of(["09:00 60 3", "12:00 60 4", "14:00 30 9"])
-
-    // A bare line can't show that it's a repeat.
-    expect from_desk(cancel) == "OK"
-    expect from_desk("LIST 7 2027-03-02") == lines_of(three_tomorrow[..2], ["14:00 30 9"])
-  })
-}
-
-test "a repeated OFF lists the same customers to phone, and cancels no more" {
-  with_server(() => {
-    book_three_tomorrow()
-    expect from_desk("CANCEL 7 2027-03-02 09:00") == "OK"
-    off = "REF sick OFF 7 2027-03-02 00:00"
-    to_phone = "OK 2\n12:00 60 4 canceled\n14:00 60 25 canceled"
-    expect from_desk(off) == to_phone
-    expect from_desk(new_customer) == "OK"
-    power_loss()
-    start([])
-    expect from_desk(off) == to_phone
-    set_clock("14:00:00", "2027-03-05")
-    expect from_desk(off) == to_phone
-    expect from_desk("LIST 7 2027-03-02")
-      == "OK 3\n09:00 60 3 canceled\n12:00 60 4 canceled\n14:00 30 9 booked"
-  })
-}
-
-test "a repeated BOOK doesn't book an absent therapist again, unless it was refused" {
-  with_server(() => {
-    book_three_tomorrow()
-    book = "BOOK 7 2027-03-02 16:00 60 3"
-    for _ in 0..2 { expect from_desk("REF b {book}") == "OK" }
-    expect from_desk("REF B {book}") == "ERR overlap"
-
-    all_four = lines_of(canceled: ["09:00 60 3", "12:00 60 4", "14:00 60 25", "16:00 60 3"])
-    expect from_desk("OFF 7 2027-03-02 00:00") == all_four
-    expect from_desk("REF b {book}") == "OK"
-    expect from_desk("LIST 7 2027-03-02") == all_four
-    expect from_desk("REF B {book}") == "OK"
-    expect from_desk("LIST 7 2027-03-02").ends_with("\n16:00 60 3 booked")
-  })
-}
-
-test "a reference is good for just its own command and values" {
-  with_server(() => {
-    book_three_tomorrow()
-    expect from_desk("REF c SPEAKER 7 12 0-41") == "OK partial"
-    expect from_desk("SPEAKER 7 30 0-41") == "OK"
-
-    // These share one connection, which stays open.
-    expect send("open", "SIGNIN {token}") == "OK"
-    cancel = "CANCEL 7 2027-03-02 09:00"
-    expect send("open", "REF c SPEAKER 7 12 0-41") == "OK partial"
-    expect send("open", "REF c SPEAKER 7 13 0-41") == "ERR reused"
-    expect send("open", "REF c SPEAKER 7 12 0-40") == "ERR reused"
-    expect send("open", "REF c {cancel}") == "ERR reused"
-    expect send("open", "REF c CANCEL 0 2027-03-02 09:00") == "ERR invalid"
-    expect send("open", "REF c_1 {cancel}") == "ERR invalid"
-    expect send("open", "REF {"c".repeat(65)} {cancel}") == "ERR invalid"
-    expect send("open", "REF  c SPEAKER 07 12 21-41,0-20") == "OK partial"
-
-    reply = write_bytes("open", each("REF d LIST 7 2027-03-02\n", "REF d\n", "REF c\n"), 1s)
-    expect reply.bytes() == "ERR unknown\n"
-    expect reply.is_closed()
-    expect from_desk("LIST 7 2027-03-02") == lines_of(booked: three_tomorrow)
-    expect_words(1, "lịch hẹn tiếp theo của bạn là lúc chín giờ sáng mai ở phòng ba")
-  })
-}
-
-test "an OFF that cancels nothing still saves its reference" {
-  with_server(() => {
-    off = "REF sick OFF 7 2027-03-02 00:00"
-    expect from_desk(off) == "OK 0"
-    expect from_desk(new_customer) == "OK"
-    expect from_desk(off) == "OK 0"
-    expect from_desk("LIST 7 2027-03-02") == "OK 1\n14:00 30 9 booked"
-  })
-}
-
 // This runs many times, with a crash, a power loss or a bad disk at each write in turn.
 test "whatever fails, a change and its reference are saved together" {
   with_server(() => {
@@ -921,53 +555,6 @@ test "a repeat isn't confirmed while its first try may still be lost" {
     power_loss()
     start([])
     expect from_desk("LIST 7 2027-03-02") == lines_of(canceled: three_tomorrow)
-  })
-}
-
-test "when desks use one reference at once, just one change is made" {
-  with_server(() => {
-    book_three_tomorrow()
-    lines = ["OFF 7 2027-03-02 12:00", "OFF 7 2027-03-02 12:00", "CANCEL 7 2027-03-02 14:00"]
-    replies = simulate(only: [], () => {
-      tasks.map_index(3, i => from_desk("REF same {lines[i]}", "desk-{i}"))
-    })
-
-    day = from_desk("LIST 7 2027-03-02")
-    if replies[2] == "OK" {
-      expect replies == ["ERR reused", "ERR reused", "OK"]
-      expect day == lines_of(three_tomorrow[..2], three_tomorrow[2..])
-    } else {
-      to_phone = lines_of(canceled: three_tomorrow[1..])
-      expect replies == [to_phone, to_phone, "ERR reused"]
-      expect day == lines_of(three_tomorrow[..1], three_tomorrow[1..])
-    }
-  })
-}
-
-test "a reference is kept until 10,000 more are saved, whatever the clock says" {
-  with_server(() => {
-    book_three_tomorrow()
-    first = "REF first CANCEL 7 2027-03-02 09:00"
-    expect from_desk(first) == "OK"
-    expect send("busy", "SIGNIN {token}") == "OK"
-    for batch in 0..99 {
-      lines = List.filled_by(101, at => "REF n{101 * batch + at} OFF 8 2027-03-02 00:00\n")
-      expect write_bytes("busy", lines.join(""), 10s).bytes() == "OK 0\n".repeat(101)
-    }
-
-    // None of these saves a reference, or renews one.
-    set_clock("14:00:00", "2028-03-01")
-    expect from_desk("OFF 8 2027-03-02 00:00") == "OK 0"
-    expect from_desk("REF refused CANCEL 8 2027-03-02 09:00") == "ERR missing"
-    expect from_desk("REF n1 OFF 8 2027-03-02 00:00") == "OK 0"
-    expect from_desk(first) == "OK"
-
-    power_loss()
-    start([])
-    expect from_desk(first) == "OK"
-    expect from_desk("REF last OFF 8 2027-03-02 00:00") == "OK 0"
-    expect from_desk(first) == "ERR canceled"
-    expect from_desk("REF n0 OFF 9 2027-03-02 00:00") == "ERR reused"
   })
 }
 

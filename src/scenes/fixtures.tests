@@ -52,3 +52,4 @@ pub fn book_three_tomorrow() {
 }
 
 pub const three_tomorrow = ["09:00 60 3", "12:00 60 4", "14:00 60 25"]
+pub const new_customer = "BOOK 7 2027-03-02 14:00 30 9"

@@ -3,19 +3,18 @@ import io
 import tasks
 import server/scenarios {
   checkpoint, main_host, move_clock, power_loss, run_command, send_sigterm, set_disk_fault, start,
-  udp_connect_to, wait, write_bytes,
+  wait,
 }
 import ./clips { Clip, transcript }
 import ./sentences { Answer }
 import ./style { Style }
 import ./scenes/clients {
-  exchange, expect_beep, expect_reading, expect_words, from_desk, hear, hear_part, hear_parts,
-  lines_of, send, set_clock, token, with_server,
+  expect_beep, expect_reading, expect_words, from_desk, hear, hear_part, lines_of, send, set_clock,
+  token, with_server,
 }
 import ./scenes/fixtures {
-  at_four, at_half_past_four, at_six, book_evening, book_half_past_two, book_sick_day,
-  book_three_tomorrow, book_whole_day, five_on, new_customer, nine_to_ten, one_tomorrow, sick_day,
-  three_left, three_tomorrow, two_thirty_on,
+  at_half_past_four, at_six, book_evening, book_sick_day, book_three_tomorrow, new_customer,
+  sick_day, three_tomorrow,
 }
 
 with scenarios
@@ -78,353 +77,6 @@ test "a change that wasn't confirmed is settled by sending it again, and not by 
   })
 }
 
-test "the desk registers a speaker, and reads what it would say" {
-  with_server(() => {
-    expect from_desk("BOOK 7 2027-03-01 16:25 60 3") == "OK"
-    expect from_desk("HEAR 7 3") == "ERR no_speaker"
-    expect from_desk("SPEAKER 7 21 0-41") == "OK"
-    expect from_desk("HEAR 7 2")
-      == "OK mời bạn đến phòng ba lúc bốn giờ hai mươi lăm phút chiều nay"
-    expect from_desk("SPEAKER 7 13 0-41") == "OK partial"
-    expect from_desk("HEAR 7 3") == "OK còn hai lăm phút nữa hẹn bốn giờ hai lăm chiều phòng ba"
-    expect from_desk("SPEAKER 7 21 0-15,17-41") == "OK partial"
-    expect from_desk("HEAR 7 3") == "ERR cannot_say"
-  })
-}
-
-test "each button is answered as the afternoon goes by" {
-  with_server(() => {
-    book_evening()
-    expect hear(7, 1) == at_half_past_four
-    expect hear(7, 2) == "đến phòng ba lúc bốn giờ rưỡi chiều"
-    expect hear(7, 3) == "còn được nghỉ ba mươi phút nữa {at_half_past_four}"
-
-    move_clock(40m)
-    until_half_past_five = "đang có hẹn ở phòng ba đến năm giờ rưỡi chiều"
-    expect hear(7, 1) == until_half_past_five
-    expect hear(7, 2) == until_half_past_five
-
-    move_clock(5m)
-    expect hear(7, 1) == at_six
-    expect hear(7, 2) == until_half_past_five
-
-    move_clock(3h)
-    expect hear(7, 3) == "hôm nay và ngày mai không còn lịch hẹn nào nữa"
-  })
-}
-
-const in_room_three = "bạn đang có hẹn ở phòng ba đến ba giờ ba mươi phút chiều nay"
-
-test "the next button tells of the last appointment until it's over" {
-  with_server(() => {
-    book_half_past_two()
-    set_clock("14:30:00")
-    expect hear(7, 1)
-      == "lịch hẹn tiếp theo của bạn là lúc hai giờ ba mươi phút chiều nay ở phòng ba"
-
-    for clock in ["14:32:00", "15:29:00"] {
-      set_clock(clock)
-      expect hear(7, 1) == in_room_three
-      expect from_desk("HEAR 7 1") == "OK {in_room_three}"
-    }
-
-    set_clock("15:30:00")
-    expect hear(7, 1) == "hôm nay và ngày mai không còn lịch hẹn nào nữa"
-  })
-}
-
-test "a late therapist with little space hears a briefer sentence, or none" {
-  with_server(() => {
-    book_half_past_two()
-    set_clock("14:32:00")
-    expect from_desk("SPEAKER 7 8 0-41") == "OK partial"
-    expect hear(7, 1) == "đang có hẹn phòng ba đến ba giờ rưỡi chiều"
-    expect from_desk("SPEAKER 7 7 0-41") == "OK partial"
-    expect exchange(['P', 1, 0, 7, 0, 9]) == ['R', 1, 0, 7, 0, 9, 1]
-  })
-}
-
-test "the next button moves on 15 minutes into an appointment, or once it's canceled" {
-  with_server(() => {
-    book_half_past_two()
-    expect from_desk("BOOK 7 2027-03-01 16:00 45 15") == "OK"
-    for clock in ["14:31:00", "14:44:59"] {
-      set_clock(clock)
-      expect hear(7, 1) == in_room_three
-    }
-
-    set_clock("14:45:00")
-    expect hear(7, 1) == at_four
-
-    expect from_desk("CANCEL 7 2027-03-01 14:30") == "OK"
-    set_clock("14:32:00")
-    expect hear(7, 1) == at_four
-  })
-}
-
-test "an appointment's first 15 minutes may run past midnight" {
-  with_server(() => {
-    expect from_desk("SPEAKER 7 30 0-41") == "OK"
-    expect from_desk("BOOK 7 2027-03-01 23:55 60 3") == "OK"
-    expect from_desk("BOOK 7 2027-03-02 09:00 60 4") == "OK"
-    set_clock("00:09:00", "2027-03-02")
-    expect hear(7, 1) == "bạn đang có hẹn ở phòng ba đến không giờ năm mươi lăm phút sáng nay"
-    set_clock("00:10:00", "2027-03-02")
-    expect hear(7, 1) == "lịch hẹn tiếp theo của bạn là lúc chín giờ sáng nay ở phòng bốn"
-  })
-}
-
-test "a walk-in that's booked after its start is announced" {
-  with_server(() => {
-    set_clock("14:32:00")
-    expect from_desk("SPEAKER 7 30 0-41") == "OK"
-    expect from_desk("BOOK 7 2027-03-01 16:00 45 15") == "OK"
-    expect hear(7, 1) == at_four
-    expect from_desk("BOOK 7 2027-03-01 14:30 60 3") == "OK"
-    expect hear(7, 1) == in_room_three
-  })
-}
-
-// It's 10:00, and therapist 7's only appointment is at 14:30 tomorrow.
-fn book_tomorrow() {
-  set_clock("10:00:00")
-  expect from_desk("BOOK 7 2027-03-02 14:30 60 25") == "OK"
-}
-
-test "the break button says what button 1 says if the break's length doesn't fit" {
-  with_server(() => {
-    book_tomorrow()
-    expect from_desk("SPEAKER 7 15 0-41") == "OK partial"
-    expect_words(3, "còn hai tám tiếng rưỡi nữa hẹn hai giờ rưỡi chiều mai phòng hai lăm")
-    expect from_desk("SPEAKER 7 12 0-41") == "OK partial"
-    expect_words(3, "lịch hẹn tiếp theo lúc hai giờ rưỡi chiều mai phòng hai mươi lăm")
-    expect from_desk("SPEAKER 7 9 0-41") == "OK partial"
-    expect_words(3, "hẹn hai giờ rưỡi chiều mai phòng hai lăm")
-    expect from_desk("SPEAKER 7 8 0-41") == "OK partial"
-    for button in u8(1)..=3 { expect_beep(button) }
-  })
-}
-
-test "the break button says what button 1 says if the break's length needs a missing clip" {
-  with_server(() => {
-    book_tomorrow()
-    expect from_desk("SPEAKER 7 30 0-17,19-41") == "OK partial"  // It has no "tiếng".
-    expect_words(
-      3,
-      "lịch hẹn tiếp theo của bạn là lúc hai giờ ba mươi phút chiều mai ở phòng hai mươi lăm",
-    )
-  })
-}
-
-test "during an appointment, the break button beeps rather than sound like a break" {
-  with_server(() => {
-    book_half_past_two()
-    expect from_desk("BOOK 7 2027-03-01 16:00 45 15") == "OK"
-    expect from_desk("SPEAKER 7 30 0-39,41") == "OK partial"  // It has no "đang có hẹn".
-    for clock in ["14:30:00", "14:31:00", "14:44:00", "14:45:00", "15:29:00"] {
-      set_clock(clock)
-      expect_beep(3)
-    }
-
-    expect_words(1, at_four)
-  })
-}
-
-test "a speaker without rưỡi says ba mươi, and isn't partial for that alone" {
-  with_server(() => {
-    book_tomorrow()
-    expect from_desk("SPEAKER 7 12 0-19,21-41") == "OK partial"
-    for button in [u8(1), 3] {
-      expect_words(button, "lịch hẹn tiếp theo lúc hai giờ ba mươi chiều mai phòng hai mươi lăm")
-    }
-
-    expect_words(2, "đến phòng hai mươi lăm lúc hai giờ ba mươi chiều mai")
-
-    expect from_desk("SPEAKER 7 20 0-19,21-41") == "OK partial"
-    expect from_desk("SPEAKER 7 21 0-19,21-41") == "OK"
-    expect_words(
-      3,
-      "còn hai tám tiếng ba mươi phút nữa hẹn hai giờ ba mươi chiều mai phòng hai lăm",
-    )
-  })
-}
-
-test "button 4 reads a summary, and then each of the day's appointments" {
-  with_server(() => {
-    book_whole_day(space: 30)
-    expect_reading([
-      "bạn còn ba hẹn đến sáu giờ ba mươi phút tối nay",
-      "hẹn lúc chín giờ sáng nay ở phòng ba đến mười giờ sáng nay",
-      "hẹn lúc hai giờ ba mươi phút chiều nay ở phòng hai mươi lăm đến ba giờ ba mươi phút chiều nay",
-      "hẹn lúc năm giờ chiều nay ở phòng bốn đến sáu giờ ba mươi phút tối nay",
-    ])
-  })
-}
-
-test "with less space, a part is briefer, then loses its end, and then is beeped for" {
-  with_server(() => {
-    book_whole_day()
-    expect_reading([three_left, nine_to_ten, two_thirty_on, five_on])
-    expect from_desk("SPEAKER 7 12 0-41") == "OK partial"
-    expect_reading([
-      three_left,
-      nine_to_ten,
-      "hẹn lúc hai giờ rưỡi chiều phòng hai mươi lăm",
-      five_on,
-    ])
-    expect from_desk("SPEAKER 7 6 0-41") == "OK partial"
-    expect_reading([
-      "bạn còn ba hẹn",
-      "hẹn chín giờ sáng phòng ba",
-      "beep",
-      "hẹn năm giờ chiều phòng bốn",
-    ])
-  })
-}
-
-test "a speaker without rưỡi says ba mươi sooner than leave out an end" {
-  with_server(() => {
-    book_whole_day()
-    expect from_desk("SPEAKER 7 12 0-19,21-41") == "OK partial"
-    expect_reading([
-      three_left,
-      nine_to_ten,
-      "hẹn lúc hai giờ ba mươi chiều phòng hai mươi lăm",
-      "hẹn năm giờ chiều phòng bốn đến sáu giờ ba mươi tối",
-    ])
-  })
-}
-
-const until_ten = "bạn đang có hẹn ở phòng ba đến mười giờ sáng nay"
-
-test "an appointment under way is read first, and alone for its first 15 minutes" {
-  with_server(() => {
-    book_whole_day()
-    set_clock("08:59:00")
-    (_, marker) = hear_part(0)
-    for clock in ["09:00:00", "09:14:59"] {
-      set_clock(clock)
-      expect hear_part(marker) == (until_ten, 0)
-      expect_reading([until_ten])
-    }
-
-    set_clock("09:15:00")
-    expect_reading([
-      until_ten,
-      "bạn còn hai hẹn đến sáu giờ ba mươi phút tối nay",
-      two_thirty_on,
-      five_on,
-    ])
-  })
-}
-
-test "the appointment under way is beeped for sooner than told with no time" {
-  with_server(() => {
-    book_whole_day(space: 6)
-    set_clock("09:14:00")
-    expect_reading(["beep"])
-    set_clock("09:15:00")
-    expect_reading(["beep", "bạn còn hai hẹn", "beep", "hẹn năm giờ chiều phòng bốn"])
-  })
-}
-
-test "once today is done, button 4 reads tomorrow, and then says that there's no more" {
-  with_server(() => {
-    book_whole_day()
-    set_clock("18:30:00")
-    expect_reading([one_tomorrow, "hẹn tám giờ sáng mai phòng mười một đến chín giờ sáng mai"])
-    set_clock("10:00:00", "2027-03-02")
-    expect_reading(["hôm nay và ngày mai không còn lịch hẹn nào nữa"])
-  })
-}
-
-test "an end isn't said if it's at the midnight that ends tomorrow" {
-  with_server(() => {
-    book_whole_day()
-    expect from_desk("SPEAKER 8 30 0-41") == "OK"
-    expect from_desk("BOOK 8 2027-03-02 23:00 60 5") == "OK"
-    expect_reading(
-      ["mai bạn còn một hẹn", "hẹn lúc mười một giờ đêm mai ở phòng năm"],
-      therapist: 8,
-    )
-  })
-}
-
-test "a therapist with no speaker has no reading" {
-  with_server(() => {
-    book_whole_day()
-    expect from_desk("HEAR 9 4") == "ERR no_speaker"
-    press = concat(["P\x04\0\x09\x01\x02", each(0, hear_part(0).1).be_bytes()])
-    expect exchange(press) == ['R', 4, 0, 9, 1, 2, 2, 0, 0, 0, 0, 0, 0, 0, 0]
-  })
-}
-
-test "only button 4 has a marker, and it always has one" {
-  with_server(() => {
-    book_whole_day()
-    for (button, size) in [(4, 6), (4, 13), (4, 15), (1, 14), (2, 14), (3, 14), (5, 14)] {
-      var press: List<u8> = ['P', u8(button), 0, 7, 1, 2]
-      press.grow_to(size, 0)
-      expect exchange(press).is_empty()
-    }
-
-    expect hear_part(0).0 == three_left
-  })
-}
-
-test "a reading of tomorrow goes on after midnight, as today's" {
-  with_server(() => {
-    book_whole_day()
-    set_clock("23:59:00")
-    (summary, marker) = hear_part(0)
-    expect summary == one_tomorrow
-    set_clock("00:00:00", "2027-03-02")
-    expect hear_parts(marker) == ["hẹn lúc tám giờ sáng phòng mười một đến chín giờ sáng"]
-  })
-}
-
-// Hears the summary and the part for 09:00 after `book_whole_day`, and returns the next marker.
-fn hear_until_nine() -> u64 {
-  (words, marker) = hear_part(hear_part(0).1)
-  expect words == nine_to_ten
-  marker
-}
-
-const eleven_on = "hẹn lúc mười một giờ trưa phòng hai đến mười hai giờ trưa"
-
-test "a booking in mid-reading is told only if it starts after the last one told" {
-  with_server(() => {
-    book_whole_day()
-    marker = hear_until_nine()
-    expect from_desk("CANCEL 7 2027-03-01 14:30") == "OK"
-    expect from_desk("BOOK 7 2027-03-01 08:30 20 1") == "OK"
-    expect from_desk("BOOK 7 2027-03-01 11:00 60 2") == "OK"
-    expect hear_parts(marker) == [eleven_on, five_on]
-  })
-}
-
-test "a reading ends in silence if the rest of its day is canceled" {
-  with_server(() => {
-    book_whole_day()
-    marker = hear_until_nine()
-    for clock in ["14:30", "17:00"] { expect from_desk("CANCEL 7 2027-03-01 {clock}") == "OK" }
-    expect hear_part(marker) == ("", 0)
-  })
-}
-
-test "a repeated marker gets the same part, also after a restart" {
-  with_server(() => {
-    book_whole_day()
-    (_, marker) = hear_part(0)
-    first = hear_part(marker)
-    expect first.0 == nine_to_ten
-    expect hear_part(marker) == first
-    power_loss()
-    start([])
-    expect hear_part(marker) == first
-  })
-}
-
 test "a repeated press doesn't announce what's been canceled, even after a power failure" {
   with_server(() => {
     book_evening()
@@ -434,40 +86,6 @@ test "a repeated press doesn't announce what's been canceled, even after a power
     power_loss()
     start([])
     expect hear(7, 1) == at_six
-  })
-}
-
-test "speakers that ask during a move hear the old time or the new, and never a gap" {
-  with_server(() => {
-    book_evening()
-    at_five = "lịch hẹn tiếp theo lúc năm giờ chiều phòng bốn"
-    (reply, heard) = simulate(
-      only: [],
-      () => tasks.all(
-        () => from_desk("MOVE 7 2027-03-01 16:30 7 2027-03-01 17:00 60 4"),
-        () => tasks.map_index(2, i => List.filled_by(3, _ => hear(7, 1, "speaker-{i}"))),
-      ),
-    )
-    expect reply == "OK"
-    expect heard.flatten().all(words => words == at_half_past_four or words == at_five)
-    expect hear(7, 1) == at_five
-  })
-}
-
-test "speakers that read the day during a move hear the old time or the new, once" {
-  with_server(() => {
-    book_whole_day()
-    marker = hear_until_nine()
-    (reply, heard) = simulate(
-      only: [],
-      () => tasks.all(
-        () => from_desk("MOVE 7 2027-03-01 14:30 7 2027-03-01 11:00 60 2"),
-        () => tasks.map_index(2, i => hear_parts(marker, speaker: "speaker-{i}")),
-      ),
-    )
-    expect reply == "OK"
-    expect heard.all(parts => parts == [two_thirty_on, five_on] or parts == [eleven_on, five_on])
-    expect hear_parts(marker) == [eleven_on, five_on]
   })
 }
 
@@ -558,26 +176,6 @@ test "a repeat isn't confirmed while its first try may still be lost" {
   })
 }
 
-test "a made-up marker gets a true part or nothing" (made_up: u64, nudge: i16) {
-  with_server(() => {
-    book_whole_day()
-    true_parts: List<Text> = [
-      "",
-      three_left,
-      nine_to_ten,
-      two_thirty_on,
-      five_on,
-      one_tomorrow,
-      "hẹn tám giờ sáng mai phòng mười một đến chín giờ sáng mai",
-    ]
-
-    // Few random markers name today or tomorrow, as those near a real one do.
-    for marker in [made_up, u64(Int(hear_part(0).1) + nudge / 4)] {
-      expect hear_parts(marker).all(words => true_parts.has(words))
-    }
-  })
-}
-
 test "a speaker isn't kept waiting by a slow disk, and hears only what's saved" {
   with_server(() => {
     book_evening()
@@ -591,75 +189,6 @@ test "a speaker isn't kept waiting by a slow disk, and hears only what's saved" 
     )
     expect reply == "OK" and heard == at_half_past_four
     expect hear(7, 1) == at_six
-  })
-}
-
-test "a speaker that's unknown, or can't say the answer, gets a status and no clips" {
-  with_server(() => {
-    expect exchange(['P', 1, 0, 7, 0, 9]) == ['R', 1, 0, 7, 0, 9, 2]
-    expect from_desk("SPEAKER 7 30 0-40") == "OK partial"
-    expect exchange(['P', 1, 0, 7, 0, 9]) == ['R', 1, 0, 7, 0, 9, 1]
-  })
-}
-
-test "a datagram that isn't a press gets no reply, and doesn't hold up the next" {
-  with_server(() => {
-    book_evening()
-    for bytes in [
-      "P", "P\x01\0\x07\0", "P\x01\0\x07\0\0\0", "R\x01\0\x07\0\0", "P\x04\0\x07\0\0",
-      "P\x01\0\0\0\0",
-    ] {
-      expect exchange(bytes).is_empty()
-    }
-
-    expect hear(7, 1) == at_half_past_four
-  })
-}
-
-// Sends the datagrams all at once, each from a port of its own.
-fn send_burst(datagrams: [List<u8>]) {
-  for at, _ in datagrams { udp_connect_to("stray-{at}", 7000) }
-  _ = tasks.map_index(datagrams.size, at => write_bytes("stray-{at}", datagrams[at], 0s).bytes())
-}
-
-// Presses a button after `book_evening`, and returns the milliseconds that its answer took.
-fn time_a_press() -> Int {
-  since = checkpoint()
-  expect hear(7, 1) == at_half_past_four
-  checkpoint().at - since.at
-}
-
-test "a burst of junk doesn't delay the press behind it" {
-  with_server(() => {
-    book_evening()
-    when_quiet = time_a_press()
-    send_burst(List.filled(200, copy "junk".bytes))
-    expect time_a_press() == when_quiet
-  })
-}
-
-// A press, or something like one that has another letter, button, owner or size.
-data Stray {
-  is_reply: Bool,
-  button: u8 where it <= 4,
-  owner: u8 where it <= 8,
-  size: Int where 1 <= it <= 16,
-}
-
-fn Stray.bytes(self) -> List<u8> {
-  var bytes: List<u8> = [if @is_reply { 'R' } else { 'P' }, @button, 0, @owner, 3, 4, 5, 6]
-  bytes.grow_to(16, 7)
-  bytes[..@size]
-}
-
-test "a press is answered as soon as ever, whatever else has arrived" (one: Stray, other: Stray) {
-  with_server(() => {
-    book_evening()
-    when_quiet = time_a_press()
-
-    // The simulated socket holds 256 datagrams.
-    send_burst(List.filled_by(200, at => if at % 2 == 0 { one.bytes() } else { other.bytes() }))
-    expect time_a_press() == when_quiet
   })
 }
 

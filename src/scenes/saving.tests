@@ -107,77 +107,70 @@ test "whatever fails, a change and its reference are saved together" {
   })
 }
 
+// Sends the line twice while the disk is bad, in each of three ways, and again once it's well.
+// That last try gets `as_new` if the disk lost the first, and `as_repeat` if it was only slow.
+// Therapist 7's LIST of `date` has to go from what it is now to `listed`.
+fn expect_repeat_settles(line: Str, as_new: Str, as_repeat: Str, date: Str, listed: Str) {
+  list = "LIST 7 {date}"
+  unchanged = from_desk(list)
+  cases: List<(scenarios.DiskFault, Text, Text)> = [
+    (:slow(60s), "", as_repeat),
+    (:error, "ERR down", as_new),
+    (:full, "ERR down", as_new),
+  ]
+  (fault, unconfirmed, settled) = each(cases)
+  set_disk_fault(fault)
+  expect from_desk(line) == unconfirmed
+  expect from_desk(list) == unchanged
+  expect from_desk(line) == unconfirmed  // It mustn't get `as_repeat` while the first may be lost.
+
+  set_disk_fault(:ok)
+  wait(1m)
+  expect from_desk(line) == settled
+  power_loss()
+  start([])
+  expect from_desk(list) == listed
+}
+
 test "a change that wasn't confirmed is settled by sending it again, and not by LIST alone" {
   with_server(() => {
     expect from_desk("BOOK 7 2027-03-01 17:00 60 3") == "OK"
-    move = "MOVE 7 2027-03-01 17:00 7 2027-03-01 17:30 60 4"
-
-    // The first reply, and the reply to a repeat once the disk is well again.
-    cases: List<(scenarios.DiskFault, Text, Text)> = [
-      (:slow(60s), "", "ERR canceled"),
-      (:error, "ERR down", "OK"),
-      (:full, "ERR down", "OK"),
-    ]
-    (fault, first, settled) = each(cases)
-    set_disk_fault(fault)
-    expect from_desk(move) == first
     expect from_desk("LIST 7 2027-03-01") == "OK 1\n17:00 60 3 booked"
-    expect from_desk(move) == first
-
-    set_disk_fault(:ok)
-    wait(1m)
-    expect from_desk(move) == settled
-    power_loss()
-    start([])
-    expect from_desk("LIST 7 2027-03-01") == "OK 2\n17:00 60 3 canceled\n17:30 60 4 booked"
+    expect_repeat_settles(
+      "MOVE 7 2027-03-01 17:00 7 2027-03-01 17:30 60 4",
+      as_new: "OK",
+      as_repeat: "ERR canceled",
+      date: "2027-03-01",
+      listed: "OK 2\n17:00 60 3 canceled\n17:30 60 4 booked",
+    )
   })
 }
 
-test "an OFF that wasn't confirmed is settled by sending it again, and LIST then shows it" {
+test "without a reference, the repeat of an unconfirmed OFF may list nobody to phone" {
   with_server(() => {
     book_sick_day()
-    off = "OFF 7 2027-03-01 00:00"
-    all_four = lines_of(canceled: sick_day)
-
-    // The first reply, and the reply to a repeat once the disk is well again.
-    cases: List<(scenarios.DiskFault, Text, Text)> = [
-      (:slow(60s), "", "OK 0"),
-      (:error, "ERR down", all_four),
-      (:full, "ERR down", all_four),
-    ]
-    (fault, first, settled) = each(cases)
-    set_disk_fault(fault)
-    expect from_desk(off) == first
     expect from_desk("LIST 7 2027-03-01") == lines_of(booked: sick_day)
-    expect from_desk(off) == first  // It mustn't get `OK 0` while the first may still be lost.
-
-    set_disk_fault(:ok)
-    wait(1m)
-    expect from_desk(off) == settled
-    power_loss()
-    start([])
-    expect from_desk("LIST 7 2027-03-01") == all_four
+    all_four = lines_of(canceled: sick_day)
+    expect_repeat_settles(
+      "OFF 7 2027-03-01 00:00",
+      as_new: all_four,
+      as_repeat: "OK 0",
+      date: "2027-03-01",
+      listed: all_four,
+    )
   })
 }
 
 test "a repeat isn't confirmed while its first try may still be lost" {
   with_server(() => {
     book_three_tomorrow()
-    off = "REF sick OFF 7 2027-03-02 00:00"
-    cases: List<(scenarios.DiskFault, Text)> = [
-      (:slow(60s), ""),
-      (:error, "ERR down"),
-      (:full, "ERR down"),
-    ]
-    (fault, unconfirmed) = each(cases)
-    set_disk_fault(fault)
-    for _ in 0..2 { expect from_desk(off) == unconfirmed }
-
-    set_disk_fault(:ok)
-    wait(1m)
-    expect from_desk(off) == lines_of(canceled: three_tomorrow)
-    power_loss()
-    start([])
-    expect from_desk("LIST 7 2027-03-02") == lines_of(canceled: three_tomorrow)
+    all_three = lines_of(canceled: three_tomorrow)
+    expect_repeat_settles(
+      "REF sick OFF 7 2027-03-02 00:00",
+      as_new: all_three,
+      as_repeat: all_three,
+      date: "2027-03-02",
+      listed: all_three,
+    )
   })
 }

@@ -1,16 +1,4 @@
-import ./schedule { Appointment }
-
-const today = 20_000 * 1440
-
-// Therapist 7's schedule, from each appointment's start today, length and room.
-fn schedule_of(appointments: [(Int, Int, Int)]) -> Schedule {
-  var schedule = Schedule()
-  for (start, length, room) in appointments {
-    schedule.book(7, Appointment { start: today + start, length, room }, today - 1440)
-  }
-
-  schedule
-}
+import ./schedule { schedule_of, today }
 
 // The answers of the next, room and break buttons.
 fn answers(schedule: Schedule, minute: Int, therapist: Therapist = 7) -> List<Answer> {

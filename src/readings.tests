@@ -1,14 +1,4 @@
-const today = 20_000 * 1440
-
-// Therapist 7's schedule, from each appointment's start today, length and room.
-fn schedule_of(appointments: [(Int, Int, Int)]) -> Schedule {
-  var schedule = Schedule()
-  for (start, length, room) in appointments {
-    schedule.book(7, Appointment { start: today + start, length, room }, today - 1440)
-  }
-
-  schedule
-}
+import ./schedule { schedule_of, today }
 
 fn press(schedule: Schedule, minute: Int, marker: Marker = 0) -> Part {
   part(schedule, 7, marker, today + minute)

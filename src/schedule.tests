@@ -1,3 +1,16 @@
+// The tests of the buttons and of readings use these two.
+pub const today = 20_000 * 1440
+
+// Therapist 7's schedule, from each appointment's start today, length and room.
+pub fn schedule_of(appointments: [(Int, Int, Int)]) -> Schedule {
+  var schedule = Schedule()
+  for (start, length, room) in appointments {
+    schedule.book(7, Appointment { start: today + start, length, room }, today - 1440)
+  }
+
+  schedule
+}
+
 fn hour_at(start: Minute) -> Appointment { Appointment { start, length: 60, room: 3 } }
 
 test "appointments may touch, but not overlap" {

@@ -2,7 +2,7 @@
 import io
 import server/scenarios { checkpoint, main_host, run_command, send_sigterm, start }
 import ./scenes/clients { from_desk, lines_of, send, token, with_server }
-import ./scenes/fixtures { book_three_tomorrow, three_tomorrow }
+import ./scenes/fixtures { book_three_tomorrow, move_and_cancel, move_to_nine, three_tomorrow }
 
 with scenarios
 
@@ -22,6 +22,24 @@ test "with DATA_THERE=1, the server starts only on the folder that an earlier st
 
     start(["DATA_THERE=1"])
     expect from_desk("LIST 7 2027-03-02") == lines_of(booked: three_tomorrow)
+  })
+}
+
+test "a copy of the data folder is a backup, with its references" {
+  with_server(() => {
+    move_and_cancel()
+    main_host().run_function(() => {
+      io.make_folders("backup")
+      for name in io.list_names("data") { io.save("backup/{name}", io.read("data/{name}")) }
+    })
+
+    expect from_desk("BOOK 9 2027-03-02 20:00 60 3") == "OK"
+    send_sigterm()
+    start([
+      "DATA_THERE=1", "--listen", "127.0.0.1:7000", "--desk", "127.0.0.1:8090", "--data", "backup",
+    ])
+    expect from_desk("LIST 9 2027-03-02") == "OK 1\n09:00 60 3 canceled"
+    expect from_desk(move_to_nine) == "OK"
   })
 }
 

@@ -67,6 +67,16 @@ now = datetime.datetime.now(datetime.timezone(datetime.timedelta(hours=7)))
 starts = [f"{now + datetime.timedelta(minutes=10 + i):%Y-%m-%d %H:%M}" for i in range(2880)]
 
 with running_server():
+    # A line with no end isn't run, even if its desk stops sending and waits for the reply.
+    with socket.create_connection(ADDRESS, timeout=30) as connection:
+        later = now.date() + datetime.timedelta(days=2)
+        connection.sendall(f"SIGNIN {TOKEN}\n".encode())
+        assert connection.recv(3) == b"OK\n"
+        connection.sendall(f"BOOK 8 {later} 11:00 60 25".encode())
+        connection.shutdown(socket.SHUT_WR)
+        assert connection.recv(512) == b""
+    assert lines_from(f"LIST 8 {later}") == []
+
     from_desk(f"SPEAKER {THERAPIST} 255 0-41")
     from_desk(*[f"BOOK {THERAPIST} {start} 1 999" for start in starts])
 

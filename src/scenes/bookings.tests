@@ -59,6 +59,16 @@ test "an appointment that ends at midnight is yesterday's, and one that ends aft
   })
 }
 
+test "an appointment may run on from a leap day, which only a leap year has" {
+  with_server(() => {
+    expect from_desk("BOOK 8 2028-02-29 23:30 60 3") == "OK"
+    expect from_desk("BOOK 8 2028-03-01 00:15 30 3") == "ERR overlap"
+    expect from_desk("BOOK 8 2028-03-01 00:30 30 3") == "OK"
+    expect from_desk("LIST 8 2028-03-01") == "OK 1\n00:30 30 3 booked"
+    expect from_desk("BOOK 8 2029-02-29 09:00 60 3") == "ERR invalid"
+  })
+}
+
 test "a booking made while the clock is a year ahead erases nothing" {
   with_server(() => {
     book_three_tomorrow()

@@ -77,6 +77,20 @@ test "an appointment's first 15 minutes may run past midnight" {
   })
 }
 
+test "a break may run into the new year" {
+  with_server(() => {
+    set_clock("23:50:50", "2027-12-31")
+    expect from_desk("SPEAKER 7 30 0-41") == "OK"
+    expect from_desk("BOOK 7 2028-01-01 00:05 60 104") == "OK"
+    expect hear(7, 3)
+      == "bạn còn được nghỉ mười lăm phút nữa lịch hẹn tiếp theo của bạn là lúc không giờ năm phút "
+        + "sáng mai ở phòng một trăm linh bốn"
+
+    set_clock("00:00:00", "2028-01-01")
+    expect hear(7, 2) == "mời bạn đến phòng một trăm linh bốn lúc không giờ năm phút sáng nay"
+  })
+}
+
 test "a walk-in that's booked after its start is announced" {
   with_server(() => {
     set_clock("14:32:00")

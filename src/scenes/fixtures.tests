@@ -53,3 +53,13 @@ pub fn book_three_tomorrow() {
 
 pub const three_tomorrow = ["09:00 60 3", "12:00 60 4", "14:00 60 25"]
 pub const new_customer = "BOOK 7 2027-03-02 14:00 30 9"
+
+// It's 14:00. Tomorrow's appointment has been moved from therapist 8 to 9, and then canceled.
+pub fn move_and_cancel() {
+  set_clock("14:00:00")
+  expect from_desk("BOOK 8 2027-03-02 09:00 60 3") == "OK"
+  expect from_desk(move_to_nine) == "OK"
+  expect from_desk("CANCEL 9 2027-03-02 09:00") == "OK"
+}
+
+pub const move_to_nine = "REF m MOVE 8 2027-03-02 09:00 9 2027-03-02 09:00 60 3"

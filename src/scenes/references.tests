@@ -2,7 +2,9 @@
 import tasks
 import server/scenarios { power_loss, start, write_bytes }
 import ./clients { expect_words, from_desk, lines_of, send, set_clock, token, with_server }
-import ./fixtures { book_three_tomorrow, new_customer, three_tomorrow }
+import ./fixtures {
+  book_three_tomorrow, move_and_cancel, move_to_nine, new_customer, three_tomorrow,
+}
 
 with scenarios
 
@@ -52,6 +54,16 @@ test "a repeated BOOK doesn't book an absent therapist again, unless it was refu
     expect from_desk("LIST 7 2027-03-02") == all_four
     expect from_desk("REF B {book}") == "OK"
     expect from_desk("LIST 7 2027-03-02").ends_with("\n16:00 60 3 booked")
+  })
+}
+
+test "a repeated MOVE doesn't book again what has been canceled since" {
+  with_server(() => {
+    move_and_cancel()
+    expect from_desk(move_to_nine) == "OK"
+    for who in 8..=9 {
+      expect from_desk("LIST {who} 2027-03-02") == "OK 1\n09:00 60 3 canceled"
+    }
   })
 }
 

@@ -3,8 +3,8 @@ must only panic explicitly
 
 import ./buttons { Button }
 import ./readings { Marker }
+import ./replies { Reply }
 import ./schedule { Therapist }
-import ./state { Reply }
 
 const header_size = 6
 pub const max_press_size = header_size + 8

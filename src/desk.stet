@@ -12,8 +12,9 @@ import ./commands { Command }
 import ./local_time
 import ./receipts { Reference }
 import ./refusal { Refusal }
+import ./replies { Reply }
 import ./schedule { Appointment, Listed }
-import ./state { database, Reply, State }
+import ./state { database, State }
 
 const max_line_size = 4096
 
@@ -121,10 +122,12 @@ fn run(command: Command) -> Text {
     }
     :list(therapist, midnight) => listing(database.state().schedule.list_day(therapist, midnight))
     :hear(therapist, button) => {
-      preview(database.state().reply(therapist, button, local_time.minute_of(Clock.now())))
+      preview(replies.reply(database.state(), therapist, button, local_time.minute_of(Clock.now())))
     }
     :hear_reading(therapist) => {
-      preview_reading(database.state().reading(therapist, local_time.minute_of(Clock.now())))
+      preview_reading(
+        replies.reading(database.state(), therapist, local_time.minute_of(Clock.now()))
+      )
     }
   }
 }
@@ -137,9 +140,9 @@ fn preview(reply: Reply) -> Text {
   }
 }
 
-fn preview_reading(replies: [Reply]) -> Text {
-  var lines = "OK {replies.size}"
-  for reply in replies {
+fn preview_reading(parts: [Reply]) -> Text {
+  var lines = "OK {parts.size}"
+  for reply in parts {
     match reply {
       :say(sentence) => lines.add("\n{clips.transcript(sentence)}")
       :cannot_say => lines.add("\nbeep")

@@ -4,7 +4,8 @@ import tasks
 import server/saved_state
 import ./datagrams { Press }
 import ./local_time
-import ./state { database, State, Turn }
+import ./replies { Turn }
+import ./state { database, State }
 
 data Received { sender: net.Peer, press: Press }
 
@@ -53,10 +54,10 @@ fn answer(socket: net.Socket, received: Received) {
       and match asked.request {
         :sentence(button) => bytes == datagrams.encode_reply(
           asked,
-          saved.reply(asked.therapist, button, local_time.minute_of(moment)),
+          replies.reply(saved, asked.therapist, button, local_time.minute_of(moment)),
         )
         :part(marker) => {
-          due = saved.turn(asked.therapist, marker, local_time.minute_of(moment))
+          due = replies.turn(saved, asked.therapist, marker, local_time.minute_of(moment))
           bytes == datagrams.encode_reply(asked, due.reply, due.next)
         }
       }
@@ -68,8 +69,8 @@ fn answer(socket: net.Socket, received: Received) {
   now = local_time.minute_of(Clock.now())
   saved = database.state()
   turn = match press.request {
-    :sentence(button) => Turn { reply: saved.reply(press.therapist, button, now) }
-    :part(marker) => saved.turn(press.therapist, marker, now)
+    :sentence(button) => Turn { reply: replies.reply(saved, press.therapist, button, now) }
+    :part(marker) => replies.turn(saved, press.therapist, marker, now)
   }
 
   // If this is lost, the speaker asks again.

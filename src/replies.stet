@@ -1,0 +1,219 @@
+// Chooses the reply to a press, from the saved schedule and the therapist's speaker.
+import ./buttons { Button }
+import ./clips { Clip }
+import ./hearing { hear, Heard }
+import ./local_time { Minute, start_of_day }
+import ./readings { lists_day, Marker, may_be_late }
+import ./schedule { Appointment, Schedule, Therapist }
+import ./sentences { Answer, meaning }
+import ./speakers { Speaker }
+import ./state { State }
+import ./style { Style }
+
+pub type Reply = say(List<Clip>) | cannot_say | no_speaker
+
+// Whether a listener learns the appointment's room and its start or its end, and nothing else.
+spec fn is_about(heard: Heard, appointment: Appointment, now: Int) -> Bool {
+  start = appointment.start - start_of_day(now)
+  heard == Heard { start, room: appointment.room }
+    or heard == Heard { end: start + appointment.length, room: appointment.room, is_busy: true }
+}
+
+// Like `is_about`, but the wait for it may be heard too. A start is heard only if it's still to
+// come, and an end only if the appointment is under way.
+spec fn is_true_of(heard: Heard, appointment: Appointment, now: Int) -> Bool {
+  is_about(Heard { ..heard, wait: none }, appointment, now)
+    and (heard.wait is none or heard.wait == appointment.start - now)
+    and if heard.is_busy { appointment.overlaps(now, now + 1) } else { now <= appointment.start }
+}
+
+pub fn reply(state: State, therapist: Therapist, button: Button, now: Minute) -> Reply {
+  claim if result is :say(sentence) {
+    state.speakers.row(therapist) is some(owned)
+      and sentence.size <= owned.space
+      and every clip in sentence { owned.installed.has(clip.number) }
+  }
+
+  // All that can be left out is the length of a break.
+  claim if result is :say(sentence) {
+    due = meaning(buttons.answer(state.schedule, therapist, button, now))
+    hear(sentence) == due or hear(sentence) == Heard { ..due, wait: none }
+  }
+
+  // Unless I'm told that I'm free, I hear the time and the room of an appointment that's mine and
+  // isn't canceled. This doesn't rest on `meaning`, which could be wrong along with a sentence.
+  claim if result is :say(sentence) and hear(sentence) != Heard { is_free: true } {
+    any it: Appointment {
+      state.schedule.stands(therapist, it) and is_true_of(hear(sentence), it, now)
+    }
+  }
+
+  // I'm never told that I'm free, or of a later start, when one is still to come today or tomorrow.
+  claim every it: Appointment {
+    start = it.start - start_of_day(now)
+    if result is :say(sentence)
+        and state.schedule.stands(therapist, it)
+        and now <= it.start
+        and start < 48 * 60 {
+      not hear(sentence).is_free and (hear(sentence).start else start) <= start
+    }
+  }
+
+  // No button tells me that I have no more appointments while one of mine is under way.
+  claim every it: Appointment {
+    if result is :say(sentence)
+        and state.schedule.stands(therapist, it)
+        and it.overlaps(now, now + 1) {
+      not hear(sentence).is_free
+    }
+  }
+
+  // Less than 15 minutes into an appointment, every sentence that I hear is about that appointment.
+  claim every it: Appointment {
+    if result is :say(sentence)
+        and state.schedule.is_busy_with(therapist, it, now)
+        and now < it.start + 15 {
+      is_about(hear(sentence), it, now)
+    }
+  }
+
+  claim if state.speakers.row(therapist) is some(owned) and owned.is_complete() {
+    result is :say(_)
+  }
+
+  claim (result is :no_speaker) == (state.speakers.row(therapist) is none)
+
+  // It's the speaker's phrasing of the answer. Only if a break has none is it button 1's.
+  claim if state.speakers.row(therapist) is some(owned) {
+    due = buttons.answer(state.schedule, therapist, button, now)
+    next = buttons.answer(state.schedule, therapist, :next, now)
+    if owned.phrase(due) is some(sentence) {
+      result == :say(sentence)
+    } else if due is :rest(_, _, _) and owned.phrase(next) is some(sentence) {
+      result == :say(sentence)
+    } else {
+      result is :cannot_say
+    }
+  }
+
+  claim if result is :cannot_say and state.speakers.row(therapist) is some(owned) {
+    due = buttons.answer(state.schedule, therapist, button, now)
+    every style: Style {
+      not owned.suits(sentences.say(due, style, owned.installed.has(Clip.half.number)))
+    }
+  }
+
+  speaker = state.speakers.get(therapist) else return :no_speaker
+  reply_with(buttons.answer(state.schedule, therapist, button, now), speaker)
+}
+
+fn reply_with(answer: Answer, speaker: Speaker) -> Reply {
+  // Something is left out only if no phrasing with it suits, and only these things ever are.
+  spec briefer = match answer {
+    :rest(_, start, room) => Answer.next(start, room)
+    :summary(count, is_tomorrow, _) => :summary(count, is_tomorrow, none)
+    :upcoming(start, room, _) => :upcoming(start, room, none)
+    else => answer
+  }
+
+  claim if (speaker.phrase(answer) else speaker.phrase(briefer)) is some(sentence) {
+    result == :say(sentence)
+  } else {
+    result is :cannot_say
+  }
+
+  if speaker.phrase(answer) is some(sentence) { return :say(sentence) }
+  abridged = answer.abridged() else return :cannot_say
+  :say(speaker.phrase(abridged) else return :cannot_say)
+}
+
+// During a break, my speaker never beeps at the break button when it could tell me of my next
+// appointment. Either I hear the break's length, or the reply is just what button 1's would be.
+pub proof fn break_button_says_no_less(state: State, therapist: Therapist, now: Minute) {
+  require every it: Appointment {
+    not (state.schedule.stands(therapist, it) and it.overlaps(now, now + 1))
+  }
+
+  claim if reply(state, therapist, :rest, now) returns at_break
+      and reply(state, therapist, :next, now) returns at_next {
+    at_break == at_next or (at_break is :say(sentence) and hear(sentence).wait is not none)
+  }
+}
+
+// The reply to one press of button 4, and the marker that asks for the part after it.
+pub data Turn { reply: Reply, next: Marker = 0 }
+
+// Whether a listener hears the appointment's exact end, or no end.
+spec fn has_no_wrong_end(heard: Heard, appointment: Appointment, now: Int) -> Bool {
+  heard.end is none or heard.end == appointment.start + appointment.length - start_of_day(now)
+}
+
+// Whether what a listener hears in a reading is so.
+spec fn is_true_part(heard: Heard, schedule: Schedule, who: Therapist, now: Int) -> Bool {
+  today = start_of_day(now)
+  if heard == Heard { is_free: true } {
+    every it: Appointment {
+      if schedule.stands(who, it) { not it.overlaps(now, today + 48 * 60) }
+    }
+  } else if heard.count is some(count) {
+    heard == Heard { count, is_tomorrow: heard.is_tomorrow, end: heard.end }
+      and any list: List<Appointment> {
+        lists_day(list, schedule, who, if heard.is_tomorrow { today + 24 * 60 } else { today }, now)
+          and 1 <= count == list.size
+          and has_no_wrong_end(heard, list[count - 1], now)
+      }
+  } else {
+    any it: Appointment {
+      schedule.stands(who, it)
+        and has_no_wrong_end(heard, it, now)
+        and is_true_of(if heard.is_busy { heard } else { Heard { ..heard, end: none } }, it, now)
+    }
+  }
+}
+
+pub fn turn(state: State, therapist: Therapist, marker: Marker, now: Minute) -> Turn {
+  claim if result.reply is :say(sentence) {
+    state.speakers.row(therapist) is some(owned) and owned.suits(sentence)
+  }
+
+  // Whatever the marker is, all that I hear is true. This doesn't rest on `meaning`, or on which
+  // part is due.
+  claim if result.reply is :say(sentence) and not sentence.is_empty() {
+    is_true_part(hear(sentence), state.schedule, therapist, now)
+  }
+
+  // In an appointment's first 15 minutes, I get what button 2 gets, and the reading ends.
+  claim if may_be_late(state.schedule, therapist, now) {
+    result == Turn { reply: reply(state, therapist, :room, now) }
+  }
+
+  claim if state.speakers.row(therapist) is some(owned) and owned.is_complete() {
+    result.reply is :say(_)
+  }
+
+  // It's the part that's due, and a beep doesn't change where the reading goes on.
+  claim if state.speakers.row(therapist) is some(owned) {
+    due = readings.part(state.schedule, therapist, marker, now)
+    result.next == due.next
+      and result.reply
+        == if due.answer is some(answer) { reply_with(answer, owned) } else { :say([]) }
+  } else {
+    result == Turn { reply: :no_speaker, next: 0 }
+  }
+
+  speaker = state.speakers.get(therapist) else return Turn { reply: :no_speaker }
+  part = readings.part(state.schedule, therapist, marker, now)
+  answer = part.answer else return Turn { reply: :say([]) }
+  Turn { reply: reply_with(answer, speaker), next: part.next }
+}
+
+// The replies that a speaker would get if it went through a whole reading in this minute.
+pub fn reading(state: State, therapist: Therapist, now: Minute) -> List<Reply> {
+  var replies = List<Reply>(), marker: Marker = 0
+  loop {
+    got = turn(state, therapist, marker, now)
+    replies.push(got.reply)
+    marker = got.next
+    if marker == 0 { return replies }
+  }
+}

@@ -8,7 +8,6 @@ import ./schedule { Appointment, Schedule, Therapist }
 import ./sentences { Answer, meaning }
 import ./speakers { Speaker }
 import ./state { State }
-import ./style { Style }
 
 pub type Reply = say(List<Clip>) | cannot_say | no_speaker
 
@@ -29,9 +28,7 @@ spec fn is_true_of(heard: Heard, appointment: Appointment, now: Int) -> Bool {
 
 pub fn reply(state: State, therapist: Therapist, button: Button, now: Minute) -> Reply {
   claim if result is :say(sentence) {
-    state.speakers.row(therapist) is some(owned)
-      and sentence.size <= owned.space
-      and every clip in sentence { owned.installed.has(clip.number) }
+    state.speakers.row(therapist) is some(owned) and owned.suits(sentence)
   }
 
   // All that can be left out is the length of a break.
@@ -93,13 +90,6 @@ pub fn reply(state: State, therapist: Therapist, button: Button, now: Minute) ->
       result == :say(sentence)
     } else {
       result is :cannot_say
-    }
-  }
-
-  claim if result is :cannot_say and state.speakers.row(therapist) is some(owned) {
-    due = buttons.answer(state.schedule, therapist, button, now)
-    every style: Style {
-      not owned.suits(sentences.say(due, style, owned.installed.has(Clip.half.number)))
     }
   }
 

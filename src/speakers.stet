@@ -21,7 +21,8 @@ fn Speaker.can_play(self, sentence: [Clip]) -> Bool {
   sentence.size <= @space and sentence.all(clip => @has(clip))
 }
 
-// Whether this speaker has the space and the clips for the sentence.
+// Whether this speaker has the space and the clips for the sentence. It's the claims' own twin of
+// `can_play`, and has to stay apart from it.
 pub spec fn Speaker.suits(self, sentence: [Clip]) -> Bool {
   sentence.size <= @space and every clip in sentence { @installed.has(clip.number) }
 }
@@ -29,12 +30,7 @@ pub spec fn Speaker.suits(self, sentence: [Clip]) -> Bool {
 // Returns the fullest phrasing that this speaker can play. If there's none, it says nothing, since
 // part of a sentence could be heard as another time or room.
 pub fn Speaker.phrase(self, answer: Answer) -> List<Clip>? {
-  claim if result is some(sentence) { sentence.size <= @space }
-  claim if result is some(sentence) {
-    every clip in sentence { @installed.has(clip.number) }
-  }
-
-  claim if result is some(sentence) { hear(sentence) == meaning(answer) }
+  claim if result is some(sentence) { @suits(sentence) and hear(sentence) == meaning(answer) }
   claim if @is_complete() { result is not none }
 
   // A briefer phrasing is used only if no fuller one suits, and none only if none does.

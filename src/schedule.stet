@@ -53,6 +53,11 @@ pub spec fn Appointment.overlaps(self, from: Int, to: Int) -> Bool {
   @start < to and from < @start + @length
 }
 
+// Whether it ended by the midnight that began today.
+pub spec fn Appointment.ended_before_today(self, now: Int) -> Bool {
+  @start + @length <= start_of_day(now)
+}
+
 // Whether the therapist has an appointment that starts then, and it isn't canceled.
 pub spec fn Schedule.has_one_at(self, therapist: Therapist, start: Minute) -> Bool {
   @bookings.row((therapist, start)) is some(booking) and not booking.is_canceled
@@ -63,14 +68,16 @@ pub spec fn Schedule.remembers(self, therapist: Int, start: Int) -> Bool {
   @bookings.row((therapist, start)) is not none
 }
 
-// Whether the therapist's appointment that starts then ended by the midnight that began today.
-pub spec fn Schedule.ended_before_today(
+// Like `has_one_at`, but that appointment ended before today.
+pub spec fn Schedule.has_a_past_one_at(
   self,
   therapist: Therapist,
   start: Minute,
   now: Int,
 ) -> Bool {
-  @bookings.row((therapist, start)) is some(booking) and start + booking.length <= start_of_day(now)
+  any it: Appointment {
+    @stands(therapist, it) and it.start == start and it.ended_before_today(now)
+  }
 }
 
 pub spec fn Schedule.is_full(self) -> Bool { @bookings.size() >= @bookings.max_rows }
@@ -226,7 +233,7 @@ fn Schedule.forget_earliest(edit self, now: Minute) {
 pub fn Schedule.cancel(edit self, therapist: Therapist, start: Minute, now: Minute) {
   claim if not (old self).has_one_at(therapist, start) {
     fails Refusal(:missing | :canceled)
-  } else if (old self).ended_before_today(therapist, start, now) {
+  } else if (old self).has_a_past_one_at(therapist, start, now) {
     fails Refusal(:past)
   } else {
     succeeds
@@ -281,7 +288,7 @@ pub fn Schedule.cancel_rest_of_day(
   spec reaches_past = any it: Appointment {
     (old self).stands(therapist, it)
       and is_in_rest_of_day(it.start, from)
-      and it.start + it.length <= start_of_day(now)
+      and it.ended_before_today(now)
   }
 
   claim if reaches_past { fails Refusal(:past) } else { succeeds }
@@ -304,7 +311,7 @@ pub fn Schedule.cancel_rest_of_day(
       }
     }
 
-    invariant every it in due[..at] { it.start + it.length > start_of_day(now) }
+    invariant every it in due[..at] { not it.ended_before_today(now) }
 
     @cancel(therapist, appointment.start, now)
   }

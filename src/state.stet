@@ -43,7 +43,7 @@ pub State is saved_state.Stored {
     proved require every who: Therapist {
       every it: Appointment {
         now = local_time.minute_of(tx.now)
-        has_ended = before.schedule.stands(who, it) and it.start + it.length <= start_of_day(now)
+        has_ended = before.schedule.stands(who, it) and it.ended_before_today(now)
         if has_ended and not before.schedule.may_forget(who, it.start, now) {
           after.schedule.stands(who, it)
         }
@@ -119,7 +119,7 @@ pub fn State.apply(edit self, change: Change, now: Minute) -> List<Appointment> 
   // Naming an appointment that ended before today gets `past`, whatever a move's new time is.
   claim every who: Therapist {
     every it: Appointment {
-      has_ended = (old @schedule).stands(who, it) and it.start + it.length <= start_of_day(now)
+      has_ended = (old @schedule).stands(who, it) and it.ended_before_today(now)
       if has_ended and change.cancels(who, it.start) { fails Refusal(:past) }
     }
   }
@@ -144,14 +144,14 @@ pub fn State.apply(edit self, change: Change, now: Minute) -> List<Appointment> 
         not (old @schedule).has_one_at(who, start)
       }
       (:past, :book(_, it)) => it.start + it.length <= now
-      (:past, :cancel(who, start)) => (old @schedule).ended_before_today(who, start, now)
+      (:past, :cancel(who, start)) => (old @schedule).has_a_past_one_at(who, start, now)
       (:past, :off(who, _)) => any it: Appointment {
         (old @schedule).stands(who, it)
           and change.cancels(who, it.start)
-          and it.start + it.length <= start_of_day(now)
+          and it.ended_before_today(now)
       }
       (:past, :move(who, start, _, it)) => {
-        (old @schedule).ended_before_today(who, start, now) or it.start + it.length <= now
+        (old @schedule).has_a_past_one_at(who, start, now) or it.start + it.length <= now
       }
       (:overlap, :book(who, it) | :move(_, _, who, it)) => any other: Appointment {
         (old @schedule).stands(who, other)

@@ -6,6 +6,7 @@ import server/config
 import server/listener
 import server/rules
 import server/saved_state
+import ./applying { apply_once }
 import ./changes { Change }
 import ./clips
 import ./commands { Command }
@@ -14,7 +15,7 @@ import ./receipts { Reference }
 import ./refusal { Refusal }
 import ./replies { Reply }
 import ./schedule { Appointment, Listed }
-import ./state { database, State }
+import ./state { database }
 
 const max_line_size = 4096
 
@@ -166,17 +167,17 @@ fn listing(day: [Listed]) -> Text {
 
 // Returns what an OFF canceled, once the change is on disk. Nothing is kept of one that's refused.
 fn save(change: Change, reference: Reference?) -> List<Appointment> {
-  claim before State.apply_once(_, applied, given, _) {
+  claim before apply_once(_, applied, given, _) {
     identical(applied, change) and given == reference
   }
 
   claim if succeeds {
     saved_state.Database.change returned _
-      and any State.apply_once(_, _, _, _) returned canceled { identical(result, canceled) }
+      and any apply_once(_, _, _, _) returned canceled { identical(result, canceled) }
   }
 
   database.change(
     rules.no_caller(),
-    (state, tx) => state.apply_once(change, reference, local_time.minute_of(tx.now)),
+    (state, tx) => apply_once(edit state, change, reference, local_time.minute_of(tx.now)),
   )
 }

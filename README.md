@@ -174,4 +174,4 @@ These hold for every schedule and minute, given that the library's store and its
 src/main.tests also compares the whole server with a plain list of appointments, on generated commands, presses, repeats, stale markers and power failures. slow/full.stet runs the built server on a full schedule. It takes a minute, so run it by hand, as its first line shows.
 
 ## The code
-A press goes from presses.stet (the socket) and datagrams.stet to state.stet. There buttons.stet, or readings.stet for button 4, finds the answer in schedule.stet, and speakers.stet chooses among the phrasings of sentences.stet, which are built from times.stet and numbers.stet. The desk's lines go through desk.stet and commands.stet, and state.stet applies the changes of changes.stet, unless receipts.stet already has their reference. whole_reading.stet has only proofs.
+A press goes from presses.stet (the socket) and datagrams.stet to state.stet. There questions.stet, or readings.stet for button 4, finds the answer in schedule.stet, and speakers.stet chooses among the phrasings of sentences.stet, which are built from times.stet and numbers.stet. The desk's lines go through desk.stet and commands.stet, and state.stet applies the changes of changes.stet, unless receipts.stet already has their reference. whole_reading.stet has only proofs.

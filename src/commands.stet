@@ -1,19 +1,17 @@
 // Parses the lines that the front desk sends. README.md lists them.
-import ./buttons { Button }
 import ./changes { Change }
 import ./clips { Clip }
 import ./local_time { Minute, minute_named }
-import ./readings
 import ./receipts { Reference }
 import ./refusal { Refusal }
+import ./requests { Request }
 import ./schedule { Appointment, Length, Room, Therapist }
 import ./speakers { Space, Speaker }
 
 pub type Command =
   | change(Change, Reference?)
   | list(Therapist, midnight: Minute)
-  | hear(Therapist, Button)
-  | hear_reading(Therapist)
+  | hear(Therapist, Request)
 
 // Whether these words ask for this change.
 pub spec fn asks_for(words: [[u8]], change: Change) -> Bool {
@@ -98,11 +96,8 @@ pub fn parse(line: [u8]) -> Command fails Refusal {
   match words {
     ["LIST", who, date] =>
       :list(parse_therapist(who), local_time.parse_date(date) else fail :invalid)
-    ["HEAR", who, button] => {
-      number = parse_number(button)
-      if number == readings.button_number { return :hear_reading(parse_therapist(who)) }
-      :hear(parse_therapist(who), Button.from_number(number) else fail :invalid)
-    }
+    ["HEAR", who, button] =>
+      :hear(parse_therapist(who), Request.from_button(parse_number(button)) else fail :invalid)
     else => :change(parse_change(words), none)
   }
 }
@@ -194,7 +189,7 @@ expect parse("SPEAKER 7 12 0-2,9,1")
 expect parse("SPEAKER 7 12 {each("3-2", "0-42", "1,", "-1", "1-2-3", "all")}") fails :invalid
 expect parse("SPEAKER 7 {each(0, 256)} 0-41") fails :invalid
 expect parse("HEAR 7 {each(0, 5)}") fails :invalid
-expect parse("HEAR 7 4") == :hear_reading(7)
+expect parse("HEAR 7 4") == :hear(7, :part(0))
 
 expect parse("BOOK 7 1970-01-01 10:00 60 204")
   == :change(:book(7, Appointment { start: 600, length: 60, room: 204 }), none)

@@ -1,16 +1,13 @@
 // The bytes that a speaker sends and receives. README.md lays them out.
 must only panic explicitly
 
-import ./buttons { Button }
 import ./readings { Marker }
-import ./replies { Reply }
+import ./replies { Speech }
+import ./requests { Request }
 import ./schedule { Therapist }
 
 const header_size = 6
 pub const max_press_size = header_size + 8
-
-// Buttons 1 to 3 ask for one sentence, and button 4 for a part of a reading.
-pub type Request = sentence(Button) | part(Marker)
 
 // A speaker gives each press a new `tag`, so that it can tell a late reply to an earlier one.
 pub data Press { request: Request, therapist: Therapist, tag: u16 }
@@ -33,19 +30,17 @@ pub fn parse_press(bytes: [u8]) -> Press? {
   claim every press: Press { (result == press) == spells(bytes, press) }
 
   ['P', button, ..] = bytes else return none
-  is_reading = button == readings.button_number
-  if bytes.size != if is_reading { max_press_size } else { header_size } { return none }
-  request: Request = if is_reading {
-    :part(try bytes.be64(header_size))
-  } else {
-    :sentence(try Button.from_number(button))
+  request: Request = match try Request.from_button(button) {
+    :sentence(question) if bytes.size == header_size => :sentence(question)
+    :part(_) if bytes.size == max_press_size => :part(try bytes.be64(header_size))
+    else => return none
   }
 
   Press { request, therapist: try Therapist.of(try bytes.be16(2)), tag: try bytes.be16(4) }
 }
 
 // `next` is sent only in reply to button 4.
-pub fn encode_reply(press: Press, reply: Reply, next: Marker = 0) -> List<u8> {
+pub fn encode_reply(press: Press, reply: Speech, next: Marker = 0) -> List<u8> {
   // The header repeats the press, and then has the status.
   claim result.size >= 7 and result[0] == 'R'
   claim every request: List<u8> {
@@ -67,12 +62,7 @@ pub fn encode_reply(press: Press, reply: Reply, next: Marker = 0) -> List<u8> {
     result.size == clips_at
   }
 
-  var bytes: List<u8> = ['R']
-  bytes.push(match press.request {
-    :sentence(button) => button.number
-    :part(_) => readings.button_number
-  })
-
+  var bytes: List<u8> = ['R', press.request.button()]
   bytes.put_be16(u16(press.therapist))
   bytes.put_be16(press.tag)
   bytes.push(match reply {
@@ -103,7 +93,7 @@ expect encode_reply(marked, :say([:room, :three]), next: 0x0109)
 expect encode_reply(marked, :cannot_say, next: 0x0109)
   == ['R', 4, 1, 2, 0xAB, 0xCD, 1, 0, 0, 0, 0, 0, 0, 1, 9]
 
-test "a reply begins by repeating its press, and isn't one itself" (press: Press, reply: Reply) {
+test "a reply begins by repeating its press, and isn't one itself" (press: Press, reply: Speech) {
   bytes = encode_reply(press, reply)
   expect parse_press(bytes) is none
   var repeated = concat(["P", bytes[1..header_size]])

@@ -13,7 +13,7 @@ import ./commands { Command }
 import ./local_time
 import ./receipts { Reference }
 import ./refusal { Refusal }
-import ./replies { Reply }
+import ./replies { Speech }
 import ./schedule { Appointment, Listed }
 import ./state { database }
 
@@ -122,18 +122,20 @@ fn run(command: Command) -> Text {
       }
     }
     :list(therapist, midnight) => listing(database.state().schedule.list_day(therapist, midnight))
-    :hear(therapist, button) => {
-      preview(replies.reply(database.state(), therapist, button, local_time.minute_of(Clock.now())))
+    :hear(therapist, :sentence(question)) => {
+      preview(
+        replies.reply(database.state(), therapist, question, local_time.minute_of(Clock.now()))
+      )
     }
-    :hear_reading(therapist) => {
+    :hear(therapist, :part(marker)) => {
       preview_reading(
-        replies.reading(database.state(), therapist, local_time.minute_of(Clock.now()))
+        replies.reading(database.state(), therapist, marker, local_time.minute_of(Clock.now()))
       )
     }
   }
 }
 
-fn preview(reply: Reply) -> Text {
+fn preview(reply: Speech) -> Text {
   match reply {
     :say(sentence) => "OK {clips.transcript(sentence)}"
     :cannot_say => "ERR cannot_say"
@@ -141,7 +143,7 @@ fn preview(reply: Reply) -> Text {
   }
 }
 
-fn preview_reading(parts: [Reply]) -> Text {
+fn preview_reading(parts: [Speech]) -> Text {
   var lines = "OK {parts.size}"
   for reply in parts {
     match reply {

@@ -52,9 +52,9 @@ fn answer(socket: net.Socket, received: Received) {
       and last Clock.now returned moment
       and last saved_state.Database<State>.state(_) returned saved
       and match asked.request {
-        :sentence(button) => bytes == datagrams.encode_reply(
+        :sentence(question) => bytes == datagrams.encode_reply(
           asked,
-          replies.reply(saved, asked.therapist, button, local_time.minute_of(moment)),
+          replies.reply(saved, asked.therapist, question, local_time.minute_of(moment)),
         )
         :part(marker) => {
           due = replies.turn(saved, asked.therapist, marker, local_time.minute_of(moment))
@@ -69,7 +69,7 @@ fn answer(socket: net.Socket, received: Received) {
   now = local_time.minute_of(Clock.now())
   saved = database.state()
   turn = match press.request {
-    :sentence(button) => Turn { reply: replies.reply(saved, press.therapist, button, now) }
+    :sentence(question) => Turn { reply: replies.reply(saved, press.therapist, question, now) }
     :part(marker) => replies.turn(saved, press.therapist, marker, now)
   }
 

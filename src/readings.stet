@@ -2,14 +2,12 @@
 // nothing of a reading. Its place is in the marker, which the speaker sends back.
 must only panic explicitly
 
-import ./buttons { late_minutes }
+import ./questions { late_minutes }
 import ./local_time { midnight_of, Minute, minutes_per_day, start_of_day }
 import ./numbers { Sayable }
 import ./schedule { Appointment, is_in_order, Schedule, Therapist }
 import ./sentences { Answer }
 import ./times { Time }
-
-pub const button_number = 4
 
 // Zero begins a reading, and follows its last part.
 pub type Marker = u64
@@ -36,7 +34,7 @@ pub fn place_of(marker: Marker) -> Place {
 
 // The part that a press with this marker gets.
 pub fn part(schedule: Schedule, therapist: Therapist, marker: Marker, now: Minute) -> Part {
-  spec button_two = buttons.answer(schedule, therapist, :room, now)
+  spec button_two = questions.answer(schedule, therapist, :room, now)
   spec is_cut_short = may_be_late(schedule, therapist, now)
   claim if is_cut_short { result == Part { answer: button_two } }
   claim if not is_cut_short and marker != 0 {
@@ -65,16 +63,16 @@ pub fn part(schedule: Schedule, therapist: Therapist, marker: Marker, now: Minut
 
   appointments = schedule.during(therapist, now, midnight_of(now) + 2 * minutes_per_day)
   if appointments.any(it => it.start <= now < it.start + late_minutes) {
-    return Part { answer: buttons.answer(schedule, therapist, :room, now) }
+    return Part { answer: questions.answer(schedule, therapist, :room, now) }
   }
 
   if marker != 0 { return part_at(place_of(marker), schedule, therapist, now) }
   first = appointments.first_where(it => it.start > now)
-    else return Part { answer: buttons.answer(schedule, therapist, :room, now) }
+    else return Part { answer: questions.answer(schedule, therapist, :room, now) }
 
   whole_day = Place { from: midnight_of(first.start), has_summary: true }
   if appointments.all(it => it.start > now) { return part_at(whole_day, schedule, therapist, now) }
-  Part { answer: buttons.answer(schedule, therapist, :room, now), next: whole_day.marker() }
+  Part { answer: questions.answer(schedule, therapist, :room, now), next: whole_day.marker() }
 }
 
 fn part_at(place: Place, schedule: Schedule, therapist: Therapist, now: Minute) -> Part {

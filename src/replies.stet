@@ -1,5 +1,5 @@
 // Chooses the reply to a press, from the saved schedule and the therapist's speaker.
-import ./buttons { Button }
+import ./questions { Question }
 import ./clips { Clip }
 import ./hearing { hear, Heard }
 import ./local_time { Minute, start_of_day }
@@ -9,7 +9,7 @@ import ./sentences { Answer, meaning }
 import ./speakers { Speaker }
 import ./state { State }
 
-pub type Reply = say(List<Clip>) | cannot_say | no_speaker
+pub type Speech = say(List<Clip>) | cannot_say | no_speaker
 
 // Whether a listener learns the appointment's room and its start or its end, and nothing else.
 spec fn is_about(heard: Heard, appointment: Appointment, now: Int) -> Bool {
@@ -26,14 +26,14 @@ spec fn is_true_of(heard: Heard, appointment: Appointment, now: Int) -> Bool {
     and if heard.is_busy { appointment.overlaps(now, now + 1) } else { now <= appointment.start }
 }
 
-pub fn reply(state: State, therapist: Therapist, button: Button, now: Minute) -> Reply {
+pub fn reply(state: State, therapist: Therapist, question: Question, now: Minute) -> Speech {
   claim if result is :say(sentence) {
     state.speakers.row(therapist) is some(owned) and owned.suits(sentence)
   }
 
   // All that can be left out is the length of a break.
   claim if result is :say(sentence) {
-    due = meaning(buttons.answer(state.schedule, therapist, button, now))
+    due = meaning(questions.answer(state.schedule, therapist, question, now))
     hear(sentence) == due or hear(sentence) == Heard { ..due, wait: none }
   }
 
@@ -82,8 +82,8 @@ pub fn reply(state: State, therapist: Therapist, button: Button, now: Minute) ->
 
   // It's the speaker's phrasing of the answer. Only if a break has none is it button 1's.
   claim if state.speakers.row(therapist) is some(owned) {
-    due = buttons.answer(state.schedule, therapist, button, now)
-    next = buttons.answer(state.schedule, therapist, :next, now)
+    due = questions.answer(state.schedule, therapist, question, now)
+    next = questions.answer(state.schedule, therapist, :next, now)
     if owned.phrase(due) is some(sentence) {
       result == :say(sentence)
     } else if due is :rest(_, _, _) and owned.phrase(next) is some(sentence) {
@@ -94,10 +94,10 @@ pub fn reply(state: State, therapist: Therapist, button: Button, now: Minute) ->
   }
 
   speaker = state.speakers.get(therapist) else return :no_speaker
-  reply_with(buttons.answer(state.schedule, therapist, button, now), speaker)
+  reply_with(questions.answer(state.schedule, therapist, question, now), speaker)
 }
 
-fn reply_with(answer: Answer, speaker: Speaker) -> Reply {
+fn reply_with(answer: Answer, speaker: Speaker) -> Speech {
   // Something is left out only if no phrasing with it suits, and only these things ever are.
   spec briefer = match answer {
     :rest(_, start, room) => Answer.next(start, room)
@@ -131,7 +131,7 @@ pub proof fn break_button_says_no_less(state: State, therapist: Therapist, now: 
 }
 
 // The reply to one press of button 4, and the marker that asks for the part after it.
-pub data Turn { reply: Reply, next: Marker = 0 }
+pub data Turn { reply: Speech, next: Marker = 0 }
 
 // Whether a listener hears the appointment's exact end, or no end.
 spec fn has_no_wrong_end(heard: Heard, appointment: Appointment, now: Int) -> Bool {
@@ -198,8 +198,8 @@ pub fn turn(state: State, therapist: Therapist, marker: Marker, now: Minute) -> 
 }
 
 // The replies that a speaker would get if it went through a whole reading in this minute.
-pub fn reading(state: State, therapist: Therapist, now: Minute) -> List<Reply> {
-  var replies = List<Reply>(), marker: Marker = 0
+pub fn reading(state: State, therapist: Therapist, from: Marker, now: Minute) -> List<Speech> {
+  var replies = List<Speech>(), marker = from
   loop {
     got = turn(state, therapist, marker, now)
     replies.push(got.reply)

@@ -1,4 +1,4 @@
-// What each button tells a therapist.
+// What buttons 1 to 3 tell a therapist. Each asks one question, whose answer is one sentence.
 must only panic explicitly
 
 import ./local_time { midnight_of, Minute, minutes_per_day, start_of_day }
@@ -9,22 +9,15 @@ import ./sentences { Answer }
 // appointment starts, they may still be on their way.
 pub const late_minutes = 15
 
-pub table Button | number: u8 {
-  next           | 1
-  room           | 2
-  rest           | 3
-}
-
-pub fn Button.from_number(number: Int) -> Button? {
-  Button.all.first_where(button => button.number == number)
-}
+// The next appointment, the room to go to, or what's left of a break.
+pub type Question = next | room | rest
 
 // Looks as far as the end of tomorrow.
-pub fn answer(schedule: Schedule, therapist: Therapist, button: Button, now: Minute) -> Answer {
+pub fn answer(schedule: Schedule, therapist: Therapist, question: Question, now: Minute) -> Answer {
   claim match result {
-    :next(_, _) => button is :next
-    :go_to(_, _) => button is :room
-    :rest(_, _, _) => button is :rest
+    :next(_, _) => question is :next
+    :go_to(_, _) => question is :room
+    :rest(_, _, _) => question is :rest
     :busy(_, _) | :free => true
     :summary(_, _, _) | :upcoming(_, _, _) => false
   }
@@ -63,7 +56,7 @@ pub fn answer(schedule: Schedule, therapist: Therapist, button: Button, now: Min
   }
 
   claim every it: Appointment {
-    if button is not :next and schedule.stands(therapist, it) and it.overlaps(now, now + 1) {
+    if question is not :next and schedule.stands(therapist, it) and it.overlaps(now, now + 1) {
       result is :busy(_, _)
     }
   }
@@ -71,7 +64,7 @@ pub fn answer(schedule: Schedule, therapist: Therapist, button: Button, now: Min
   // During an appointment, the next button gives its room and end in minutes 1 to 14, or if there's
   // none to start by the end of tomorrow. In its first minute, it's itself the one to start.
   claim every it: Appointment {
-    if button is :next and schedule.is_busy_with(therapist, it, now) {
+    if question is :next and schedule.is_busy_with(therapist, it, now) {
       has_next = any next: Appointment {
         schedule.stands(therapist, next) and now <= next.start < start_of_day(now) + 48 * 60
       }
@@ -89,14 +82,14 @@ pub fn answer(schedule: Schedule, therapist: Therapist, button: Button, now: Min
   if appointments.first_where(it => it.start <= now) is some(current) {
     may_be_late = current.start < now < current.start + late_minutes
     has_none_to_start = appointments.all(it => it.start < now)
-    if button is not :next or may_be_late or has_none_to_start {
+    if question is not :next or may_be_late or has_none_to_start {
       return :busy(current.end() - midnight, current.room)
     }
   }
 
   next = appointments.filter(it => it.start >= now).min_by(it => it.start) else return :free
   start = next.start - midnight
-  match button {
+  match question {
     :next => :next(start, next.room)
     :room => :go_to(start, next.room)
     :rest => :rest(next.start - now, start, next.room)

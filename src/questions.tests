@@ -2,7 +2,7 @@ import ./schedule { schedule_of, today }
 
 // The answers of the next, room and break buttons.
 fn answers(schedule: Schedule, minute: Int, therapist: Therapist = 7) -> List<Answer> {
-  Button.all.map(button => answer(schedule, therapist, button, today + minute))
+  Question.all.map(question => answer(schedule, therapist, question, today + minute))
 }
 
 test "the buttons follow a therapist through the day" {

@@ -1,8 +1,7 @@
 // The bytes that a speaker sends and receives. README.md lays them out.
 must only panic explicitly
 
-import ./readings { Marker }
-import ./replies { Speech }
+import ./replies { Reply }
 import ./requests { Request }
 import ./schedule { Therapist }
 
@@ -39,24 +38,23 @@ pub fn parse_press(bytes: [u8]) -> Press? {
   Press { request, therapist: try Therapist.of(try bytes.be16(2)), tag: try bytes.be16(4) }
 }
 
-// `next` is sent only in reply to button 4.
-pub fn encode_reply(press: Press, reply: Speech, next: Marker = 0) -> List<u8> {
+pub fn encode_reply(press: Press, reply: Reply) -> List<u8> {
   // The header repeats the press, and then has the status.
   claim result.size >= 7 and result[0] == 'R'
   claim every request: List<u8> {
     if spells(request, press) { result[1..6] == request[1..6] }
   }
 
-  claim result[6] == match reply {
+  claim result[6] == match reply.speech {
     :say(_) => 0
     :cannot_say => 1
     :no_speaker => 2
   }
 
   // After the header come a reading's next marker, the sentence's clips, and nothing else.
-  claim if press.request is :part(_) { result.be64(7) == next }
-  spec clips_at = if press.request is :part(_) { 15 } else { 7 }
-  claim if reply is :say(sentence) {
+  claim if reply.next is some(next) { result.be64(7) == next }
+  spec clips_at = if reply.next is none { 7 } else { 15 }
+  claim if reply.speech is :say(sentence) {
     result[clips_at..] == sentence.map(clip => clip.number)
   } else {
     result.size == clips_at
@@ -65,35 +63,38 @@ pub fn encode_reply(press: Press, reply: Speech, next: Marker = 0) -> List<u8> {
   var bytes: List<u8> = ['R', press.request.button()]
   bytes.put_be16(u16(press.therapist))
   bytes.put_be16(press.tag)
-  bytes.push(match reply {
+  bytes.push(match reply.speech {
     :say(_) => 0
     :cannot_say => 1
     :no_speaker => 2
   })
 
-  if press.request is :part(_) { bytes.put_be64(next) }
-  if reply is :say(sentence) { bytes += sentence.map(clip => clip.number) }
+  if reply.next is some(next) { bytes.put_be64(next) }
+  if reply.speech is :say(sentence) { bytes += sentence.map(clip => clip.number) }
   bytes
 }
 
 const sample = Press { request: :sentence(:room), therapist: 258, tag: 0xABCD }
 
 expect parse_press(['P', 2, 1, 2, 0xAB, 0xCD]) == sample
-expect encode_reply(sample, :say([:room, :three])) == ['R', 2, 1, 2, 0xAB, 0xCD, 0, 28, 3]
-expect encode_reply(sample, :cannot_say) == ['R', 2, 1, 2, 0xAB, 0xCD, 1]
-expect encode_reply(sample, :no_speaker) == ['R', 2, 1, 2, 0xAB, 0xCD, 2]
+
+expect encode_reply(sample, Reply { speech: :say([:room, :three]) })
+  == ['R', 2, 1, 2, 0xAB, 0xCD, 0, 28, 3]
+
+expect encode_reply(sample, Reply { speech: :cannot_say }) == ['R', 2, 1, 2, 0xAB, 0xCD, 1]
+expect encode_reply(sample, Reply { speech: :no_speaker }) == ['R', 2, 1, 2, 0xAB, 0xCD, 2]
 
 const marked = Press { ..sample, request: :part(0x0102_0304_0506_0708) }
 
 expect parse_press(['P', 4, 1, 2, 0xAB, 0xCD, 1, 2, 3, 4, 5, 6, 7, 8]) == marked
 
-expect encode_reply(marked, :say([:room, :three]), next: 0x0109)
+expect encode_reply(marked, Reply { speech: :say([:room, :three]), next: 0x0109 })
   == ['R', 4, 1, 2, 0xAB, 0xCD, 0, 0, 0, 0, 0, 0, 0, 1, 9, 28, 3]
 
-expect encode_reply(marked, :cannot_say, next: 0x0109)
+expect encode_reply(marked, Reply { speech: :cannot_say, next: 0x0109 })
   == ['R', 4, 1, 2, 0xAB, 0xCD, 1, 0, 0, 0, 0, 0, 0, 1, 9]
 
-test "a reply begins by repeating its press, and isn't one itself" (press: Press, reply: Speech) {
+test "a reply begins by repeating its press, and isn't one itself" (press: Press, reply: Reply) {
   bytes = encode_reply(press, reply)
   expect parse_press(bytes) is none
   var repeated = concat(["P", bytes[1..header_size]])

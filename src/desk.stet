@@ -124,12 +124,17 @@ fn run(command: Command) -> Text {
     :list(therapist, midnight) => listing(database.state().schedule.list_day(therapist, midnight))
     :hear(therapist, :sentence(question)) => {
       preview(
-        replies.reply(database.state(), therapist, question, local_time.minute_of(Clock.now()))
+        replies.speech_for(database.state(), therapist, question, local_time.minute_of(Clock.now()))
       )
     }
     :hear(therapist, :part(marker)) => {
       preview_reading(
-        replies.reading(database.state(), therapist, marker, local_time.minute_of(Clock.now()))
+        replies.rest_of_reading(
+          database.state(),
+          therapist,
+          marker,
+          local_time.minute_of(Clock.now()),
+        )
       )
     }
   }

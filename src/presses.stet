@@ -4,7 +4,7 @@ import tasks
 import server/saved_state
 import ./datagrams { Press }
 import ./local_time
-import ./replies { Turn }
+import ./replies
 import ./state { database, State }
 
 data Received { sender: net.Peer, press: Press }
@@ -16,7 +16,7 @@ pub fn serve(socket: net.Socket) {
   tasks.workers<Received>(
     limits: tasks.request_limits,
     () => next_press(socket),
-    received => answer(socket, received),
+    received => send_reply(socket, received),
   )
 }
 
@@ -43,7 +43,7 @@ fn next_press(socket: net.Socket) -> tasks.Next<Received> {
 }
 
 // No reply is cached, since an appointment may have been canceled since the last press.
-fn answer(socket: net.Socket, received: Received) {
+fn send_reply(socket: net.Socket, received: Received) {
   // The sender is told what its own press is due, by the saved schedule and the clock as they are
   // now.
   claim before Udp.reply(_, to, bytes) {
@@ -51,28 +51,18 @@ fn answer(socket: net.Socket, received: Received) {
     identical(to, received.sender)
       and last Clock.now returned moment
       and last saved_state.Database<State>.state(_) returned saved
-      and match asked.request {
-        :sentence(question) => bytes == datagrams.encode_reply(
-          asked,
-          replies.reply(saved, asked.therapist, question, local_time.minute_of(moment)),
-        )
-        :part(marker) => {
-          due = replies.turn(saved, asked.therapist, marker, local_time.minute_of(moment))
-          bytes == datagrams.encode_reply(asked, due.reply, due.next)
-        }
-      }
+      and bytes == datagrams.encode_reply(
+        asked,
+        replies.reply_to(saved, asked.therapist, asked.request, local_time.minute_of(moment)),
+      )
   }
 
   claim Udp.reply.calls.size == 1
 
   Received { sender, press } = received
   now = local_time.minute_of(Clock.now())
-  saved = database.state()
-  turn = match press.request {
-    :sentence(question) => Turn { reply: replies.reply(saved, press.therapist, question, now) }
-    :part(marker) => replies.turn(saved, press.therapist, marker, now)
-  }
+  reply = replies.reply_to(database.state(), press.therapist, press.request, now)
 
   // If this is lost, the speaker asks again.
-  _ = Udp.reply(socket, sender, datagrams.encode_reply(press, turn.reply, turn.next))
+  _ = Udp.reply(socket, sender, datagrams.encode_reply(press, reply))
 }

@@ -1,9 +1,16 @@
 // Chooses the reply to a press, from the saved schedule and the therapist's speaker.
-import ./questions { Question }
+//
+// Four types lead from the schedule to the datagram:
+// - An `Answer` is the facts to tell, such as a start and a room. It has no words yet.
+// - A `Part` is one Answer of a reading, if any is left, with the marker of the part after it.
+// - `Speech` is an Answer in the clips that one speaker can play, or the reason why it has to beep.
+// - A `Reply` is all that a press gets back: its Speech, and for button 4 the Part's marker.
 import ./clips { Clip }
 import ./hearing { hear, Heard }
 import ./local_time { Minute, start_of_day }
+import ./questions { Question }
 import ./readings { lists_day, Marker, may_be_late }
+import ./requests { Request }
 import ./schedule { Appointment, Schedule, Therapist }
 import ./sentences { Answer, meaning }
 import ./speakers { Speaker }
@@ -11,22 +18,23 @@ import ./state { State }
 
 pub type Speech = say(List<Clip>) | cannot_say | no_speaker
 
-// Whether a listener learns the appointment's room and its start or its end, and nothing else.
-spec fn is_about(heard: Heard, appointment: Appointment, now: Int) -> Bool {
-  start = appointment.start - start_of_day(now)
-  heard == Heard { start, room: appointment.room }
-    or heard == Heard { end: start + appointment.length, room: appointment.room, is_busy: true }
+pub data Reply { speech: Speech, next: Marker? = none }
+
+pub fn reply_to(state: State, therapist: Therapist, request: Request, now: Minute) -> Reply {
+  claim (result.next is not none) == (request is :part(_))
+  claim match request {
+    :sentence(question) => result.speech == speech_for(state, therapist, question, now)
+    :part(marker) => result == reply_in_reading(state, therapist, marker, now)
+  }
+
+  match request {
+    :sentence(question) => Reply { speech: speech_for(state, therapist, question, now) }
+    :part(marker) => reply_in_reading(state, therapist, marker, now)
+  }
 }
 
-// Like `is_about`, but the wait for it may be heard too. A start is heard only if it's still to
-// come, and an end only if the appointment is under way.
-spec fn is_true_of(heard: Heard, appointment: Appointment, now: Int) -> Bool {
-  is_about(Heard { ..heard, wait: none }, appointment, now)
-    and (heard.wait is none or heard.wait == appointment.start - now)
-    and if heard.is_busy { appointment.overlaps(now, now + 1) } else { now <= appointment.start }
-}
-
-pub fn reply(state: State, therapist: Therapist, question: Question, now: Minute) -> Speech {
+// What the speaker plays for button 1, 2 or 3.
+pub fn speech_for(state: State, therapist: Therapist, question: Question, now: Minute) -> Speech {
   claim if result is :say(sentence) {
     state.speakers.row(therapist) is some(owned) and owned.suits(sentence)
   }
@@ -94,10 +102,82 @@ pub fn reply(state: State, therapist: Therapist, question: Question, now: Minute
   }
 
   speaker = state.speakers.get(therapist) else return :no_speaker
-  reply_with(questions.answer(state.schedule, therapist, question, now), speaker)
+  speech_of(questions.answer(state.schedule, therapist, question, now), speaker)
 }
 
-fn reply_with(answer: Answer, speaker: Speaker) -> Speech {
+// During a break, my speaker never beeps at the break button when it could tell me of my next
+// appointment. Either I hear the break's length, or the reply is just what button 1's would be.
+pub proof fn break_button_says_no_less(state: State, therapist: Therapist, now: Minute) {
+  require every it: Appointment {
+    not (state.schedule.stands(therapist, it) and it.overlaps(now, now + 1))
+  }
+
+  claim if speech_for(state, therapist, :rest, now) returns at_break
+      and speech_for(state, therapist, :next, now) returns at_next {
+    at_break == at_next or (at_break is :say(sentence) and hear(sentence).wait is not none)
+  }
+}
+
+// The reply to one press of button 4.
+fn reply_in_reading(state: State, therapist: Therapist, marker: Marker, now: Minute) -> Reply {
+  claim if result.speech is :say(sentence) {
+    state.speakers.row(therapist) is some(owned) and owned.suits(sentence)
+  }
+
+  // Whatever the marker is, all that I hear is true. This doesn't rest on `meaning`, or on which
+  // part is due.
+  claim if result.speech is :say(sentence) and not sentence.is_empty() {
+    is_true_part(hear(sentence), state.schedule, therapist, now)
+  }
+
+  // In an appointment's first 15 minutes, I get what button 2 gets, and the reading ends.
+  claim if may_be_late(state.schedule, therapist, now) {
+    result == Reply { speech: speech_for(state, therapist, :room, now), next: 0 }
+  }
+
+  claim if state.speakers.row(therapist) is some(owned) and owned.is_complete() {
+    result.speech is :say(_)
+  }
+
+  // It's the part that's due, and a beep doesn't change where the reading goes on.
+  claim if state.speakers.row(therapist) is some(owned) {
+    due = readings.part(state.schedule, therapist, marker, now)
+    result.next == due.next
+      and result.speech
+        == if due.answer is some(answer) { speech_of(answer, owned) } else { :say([]) }
+  } else {
+    result == Reply { speech: :no_speaker, next: 0 }
+  }
+
+  speaker = state.speakers.get(therapist) else return Reply { speech: :no_speaker, next: 0 }
+  part = readings.part(state.schedule, therapist, marker, now)
+  answer = part.answer else return Reply { speech: :say([]), next: 0 }
+  prove is_true_part(meaning(answer), state.schedule, therapist, now)
+  prove if answer.abridged() is some(abridged) {
+    is_true_part(meaning(abridged), state.schedule, therapist, now)
+  }
+
+  Reply { speech: speech_of(answer, speaker), next: part.next }
+}
+
+// All that a speaker would play if it followed a reading from this marker to its end, in this
+// minute.
+pub fn rest_of_reading(
+  state: State,
+  therapist: Therapist,
+  from: Marker,
+  now: Minute,
+) -> List<Speech> {
+  var played = List<Speech>(), marker = from
+  loop {
+    reply = reply_in_reading(state, therapist, marker, now)
+    played.push(reply.speech)
+    marker = reply.next else panic("a reading's reply has a marker")
+    if marker == 0 { return played }
+  }
+}
+
+fn speech_of(answer: Answer, speaker: Speaker) -> Speech {
   // Something is left out only if no phrasing with it suits, and only these things ever are.
   spec briefer = match answer {
     :rest(_, start, room) => Answer.next(start, room)
@@ -117,21 +197,20 @@ fn reply_with(answer: Answer, speaker: Speaker) -> Speech {
   :say(speaker.phrase(abridged) else return :cannot_say)
 }
 
-// During a break, my speaker never beeps at the break button when it could tell me of my next
-// appointment. Either I hear the break's length, or the reply is just what button 1's would be.
-pub proof fn break_button_says_no_less(state: State, therapist: Therapist, now: Minute) {
-  require every it: Appointment {
-    not (state.schedule.stands(therapist, it) and it.overlaps(now, now + 1))
-  }
-
-  claim if reply(state, therapist, :rest, now) returns at_break
-      and reply(state, therapist, :next, now) returns at_next {
-    at_break == at_next or (at_break is :say(sentence) and hear(sentence).wait is not none)
-  }
+// Whether a listener learns the appointment's room and its start or its end, and nothing else.
+spec fn is_about(heard: Heard, appointment: Appointment, now: Int) -> Bool {
+  start = appointment.start - start_of_day(now)
+  heard == Heard { start, room: appointment.room }
+    or heard == Heard { end: start + appointment.length, room: appointment.room, is_busy: true }
 }
 
-// The reply to one press of button 4, and the marker that asks for the part after it.
-pub data Turn { reply: Speech, next: Marker = 0 }
+// Like `is_about`, but the wait for it may be heard too. A start is heard only if it's still to
+// come, and an end only if the appointment is under way.
+spec fn is_true_of(heard: Heard, appointment: Appointment, now: Int) -> Bool {
+  is_about(Heard { ..heard, wait: none }, appointment, now)
+    and (heard.wait is none or heard.wait == appointment.start - now)
+    and if heard.is_busy { appointment.overlaps(now, now + 1) } else { now <= appointment.start }
+}
 
 // Whether a listener hears the appointment's exact end, or no end.
 spec fn has_no_wrong_end(heard: Heard, appointment: Appointment, now: Int) -> Bool {
@@ -158,52 +237,5 @@ spec fn is_true_part(heard: Heard, schedule: Schedule, who: Therapist, now: Int)
         and has_no_wrong_end(heard, it, now)
         and is_true_of(if heard.is_busy { heard } else { Heard { ..heard, end: none } }, it, now)
     }
-  }
-}
-
-pub fn turn(state: State, therapist: Therapist, marker: Marker, now: Minute) -> Turn {
-  claim if result.reply is :say(sentence) {
-    state.speakers.row(therapist) is some(owned) and owned.suits(sentence)
-  }
-
-  // Whatever the marker is, all that I hear is true. This doesn't rest on `meaning`, or on which
-  // part is due.
-  claim if result.reply is :say(sentence) and not sentence.is_empty() {
-    is_true_part(hear(sentence), state.schedule, therapist, now)
-  }
-
-  // In an appointment's first 15 minutes, I get what button 2 gets, and the reading ends.
-  claim if may_be_late(state.schedule, therapist, now) {
-    result == Turn { reply: reply(state, therapist, :room, now) }
-  }
-
-  claim if state.speakers.row(therapist) is some(owned) and owned.is_complete() {
-    result.reply is :say(_)
-  }
-
-  // It's the part that's due, and a beep doesn't change where the reading goes on.
-  claim if state.speakers.row(therapist) is some(owned) {
-    due = readings.part(state.schedule, therapist, marker, now)
-    result.next == due.next
-      and result.reply
-        == if due.answer is some(answer) { reply_with(answer, owned) } else { :say([]) }
-  } else {
-    result == Turn { reply: :no_speaker, next: 0 }
-  }
-
-  speaker = state.speakers.get(therapist) else return Turn { reply: :no_speaker }
-  part = readings.part(state.schedule, therapist, marker, now)
-  answer = part.answer else return Turn { reply: :say([]) }
-  Turn { reply: reply_with(answer, speaker), next: part.next }
-}
-
-// The replies that a speaker would get if it went through a whole reading in this minute.
-pub fn reading(state: State, therapist: Therapist, from: Marker, now: Minute) -> List<Speech> {
-  var replies = List<Speech>(), marker = from
-  loop {
-    got = turn(state, therapist, marker, now)
-    replies.push(got.reply)
-    marker = got.next
-    if marker == 0 { return replies }
   }
 }

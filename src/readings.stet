@@ -62,17 +62,22 @@ pub fn part(schedule: Schedule, therapist: Therapist, marker: Marker, now: Minut
   }
 
   appointments = schedule.during(therapist, now, midnight_of(now) + 2 * minutes_per_day)
-  if appointments.any(it => it.start <= now < it.start + late_minutes) {
-    return Part { answer: questions.answer(schedule, therapist, :room, now) }
+  place = place_to_read(appointments, marker, now)
+  begins_while_busy = marker == 0 and appointments.any(it => it.start <= now)
+  if place is some(here) and not begins_while_busy {
+    return part_at(here, schedule, therapist, now)
   }
 
-  if marker != 0 { return part_at(place_of(marker), schedule, therapist, now) }
-  first = appointments.first_where(it => it.start > now)
-    else return Part { answer: questions.answer(schedule, therapist, :room, now) }
+  Part { answer: questions.answer(schedule, therapist, :room, now), next: place?.marker() else 0 }
+}
 
-  whole_day = Place { from: midnight_of(first.start), has_summary: true }
-  if appointments.all(it => it.start > now) { return part_at(whole_day, schedule, therapist, now) }
-  Part { answer: questions.answer(schedule, therapist, :room, now), next: whole_day.marker() }
+// Where the reading has got to, given the appointments from now to the end of tomorrow. It's none
+// in an appointment's first 15 minutes, or if a new reading has no day to read.
+fn place_to_read(appointments: [Appointment], marker: Marker, now: Minute) -> Place? {
+  if appointments.any(it => it.start <= now < it.start + late_minutes) { return none }
+  if marker != 0 { return place_of(marker) }
+  first = try appointments.first_where(it => it.start > now)
+  Place { from: midnight_of(first.start), has_summary: true }
 }
 
 fn part_at(place: Place, schedule: Schedule, therapist: Therapist, now: Minute) -> Part {

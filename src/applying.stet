@@ -1,19 +1,19 @@
 // Applies the desk's changes to the saved state. What the claims name is defined at the end.
-import ./changes { Change }
+import ./changes { Change, Outcome }
 import ./local_time { Minute, start_of_day }
 import ./receipts { Reference }
 import ./refusal { Refusal }
 import ./schedule { Appointment, is_in_order, Schedule, Therapist }
 import ./state { State }
 
-// Returns what an OFF canceled, and nothing for any other change.
 // A refused move has made its cancellation. It's the store that discards a change that fails.
-fn apply(edit state: State, change: Change, now: Minute) -> List<Appointment> {
+fn apply(edit state: State, change: Change, now: Minute) -> Outcome {
   spec before = old state.schedule
   claim if succeeds { does_what_it_says(change, before, state.schedule, now) }
   claim sets_just_its_speaker(change, old state, state)
-  claim if succeeds and change is :off(absent, from) {
-    cancels_just(result, absent, from, before, state.schedule)
+  claim if succeeds { (result is :day_off(_)) == (change is :off(_, _)) }
+  claim if succeeds and change is :off(absent, from) and result is :day_off(canceled) {
+    cancels_just(canceled, absent, from, before, state.schedule)
       and leaves_nobody_waiting(absent, from, state.schedule)
   }
 
@@ -29,7 +29,8 @@ fn apply(edit state: State, change: Change, now: Minute) -> List<Appointment> {
   match change {
     :book(therapist, appointment) => state.schedule.book(therapist, appointment, now)
     :cancel(therapist, start) => state.schedule.cancel(therapist, start, now)
-    :off(therapist, from) => return state.schedule.cancel_rest_of_day(therapist, from, now)
+    :off(therapist, from) =>
+      return :day_off(state.schedule.cancel_rest_of_day(therapist, from, now))
     :move(from, start, to, appointment) => {
       state.schedule.cancel(from, start, now)
       state.schedule.book(to, appointment, now)
@@ -37,7 +38,7 @@ fn apply(edit state: State, change: Change, now: Minute) -> List<Appointment> {
     :set_speaker(therapist, speaker) => state.speakers.put(therapist, speaker)
   }
 
-  []
+  :done
 }
 
 // Like `apply`, but a repeat changes nothing, and returns what its first try did.
@@ -46,14 +47,16 @@ pub fn apply_once(
   change: Change,
   reference: Reference?,
   now: Minute,
-) -> List<Appointment> {
+) -> Outcome {
   spec kept = if reference is some(given) { (old state.receipts).row(given) } else { none }
+
+  claim if succeeds { (result is :day_off(_)) == (change is :off(_, _)) }
 
   // A line whose reference is kept can't undo anybody's work, or renew that reference.
   claim if kept is not none { identical(state, old state) }
   claim if kept is some(receipt) {
     if receipt.change == change {
-      succeeds and result == receipt.canceled
+      succeeds and result == receipt.outcome()
     } else {
       fails Refusal(:reused)
     }
@@ -65,8 +68,8 @@ pub fn apply_once(
   }
 
   claim if succeeds and kept is none {
-    any apply(left, _, _) returned listed {
-      result == listed
+    any apply(left, _, _) returned outcome {
+      result == outcome
         and identical(state.schedule, left.schedule)
         and identical(state.speakers, left.speakers)
     }
@@ -82,7 +85,7 @@ pub fn apply_once(
       and state.receipts.row(given) is some(receipt)
       and receipt.number == old state.receipts.total
       and identical(receipt.change, change)
-      and receipt.canceled == result
+      and receipt.outcome() == result
   } else {
     identical(state.receipts, old state.receipts)
   }
@@ -90,12 +93,12 @@ pub fn apply_once(
   name = reference else return apply(edit state, change, now)
   if state.receipts.get(name) is some(first) {
     if first.change != change { fail Refusal.reused }
-    return first.canceled
+    return first.outcome()
   }
 
-  canceled = apply(edit state, change, now)
-  state.receipts.add(name, change, canceled)
-  canceled
+  outcome = apply(edit state, change, now)
+  state.receipts.add(name, change, outcome)
+  outcome
 }
 
 // What the change names is booked or canceled, and the rest stays as it was, apart from one that a

@@ -10,6 +10,9 @@ pub type Change =
   | move(from: Therapist, start: Minute, to: Therapist, Appointment)
   | set_speaker(Therapist, Speaker)
 
+// What came of an accepted change. An OFF gives the appointments that it canceled, earliest first.
+pub type Outcome = done | day_off(canceled: List<Appointment>)
+
 // Whether this asks for the appointment to be booked.
 pub spec fn Change.books(self, therapist: Therapist, appointment: Appointment) -> Bool {
   self is :book(who, it) | :move(_, _, who, it) and who == therapist and it == appointment

@@ -7,7 +7,7 @@ import server/listener
 import server/rules
 import server/saved_state
 import ./applying { apply_once }
-import ./changes { Change }
+import ./changes { Change, Outcome }
 import ./clips
 import ./commands { Command }
 import ./local_time
@@ -97,7 +97,7 @@ fn run(command: Command) -> Text {
 
   // The reply to OFF lists what was saved as canceled, and nothing else.
   claim if succeeds and command is :change(:off(_, _), _) {
-    last save returned canceled
+    last save returned :day_off(canceled)
       and last listing(shown) returned reply
       and result == reply
       and shown.size == canceled.size
@@ -114,11 +114,11 @@ fn run(command: Command) -> Text {
 
   match command {
     :change(change, reference) => {
-      canceled = save(change, reference)
-      match change {
-        :off(_, _) => listing(canceled.map(it => Listed { appointment: it, is_canceled: true }))
-        :set_speaker(_, speaker) if not speaker.is_complete() => "OK partial"
-        else => "OK"
+      match (change, save(change, reference)) {
+        (_, :day_off(canceled)) =>
+          listing(canceled.map(it => Listed { appointment: it, is_canceled: true }))
+        (:set_speaker(_, speaker), :done) if not speaker.is_complete() => "OK partial"
+        (_, :done) => "OK"
       }
     }
     :list(therapist, midnight) => listing(database.state().schedule.list_day(therapist, midnight))
@@ -172,15 +172,16 @@ fn listing(day: [Listed]) -> Text {
   reply
 }
 
-// Returns what an OFF canceled, once the change is on disk. Nothing is kept of one that's refused.
-fn save(change: Change, reference: Reference?) -> List<Appointment> {
+// Returns once the change is on disk. Nothing is kept of one that's refused.
+fn save(change: Change, reference: Reference?) -> Outcome {
   claim before apply_once(_, applied, given, _) {
     identical(applied, change) and given == reference
   }
 
+  claim if succeeds { (result is :day_off(_)) == (change is :off(_, _)) }
   claim if succeeds {
     saved_state.Database.change returned _
-      and any apply_once(_, _, _, _) returned canceled { identical(result, canceled) }
+      and any apply_once(_, _, _, _) returned outcome { identical(result, outcome) }
   }
 
   database.change(

@@ -1,6 +1,6 @@
 // The latest changes that came with a reference, so that a repeat of one can get its first reply.
 import server/store
-import ./changes { Change }
+import ./changes { Change, Outcome }
 import ./schedule { Appointment }
 
 const max_receipts = 10_000
@@ -11,8 +11,13 @@ fn is_reference(word: [u8]) -> Bool {
   1 <= word.size <= 64 and word.all(byte => byte is 'A'..='Z' | 'a'..='z' | '0'..='9' | '-')
 }
 
-// `number` is how many were saved before this one, and `canceled` is what an OFF canceled.
+// `number` is how many were saved before this one. The outcome is saved as just the list that an
+// OFF gives, since that's how existing data has it.
 pub data Receipt { number: Int, change: Change, canceled: List<Appointment> }
+
+pub fn Receipt.outcome(self) -> Outcome {
+  if @change is :off(_, _) { :day_off(@canceled) } else { :done }
+}
 
 data ReceiptIndexes { number: store.Index<Int> }
 
@@ -45,9 +50,14 @@ pub spec fn Receipts.are_all_recent(self) -> Bool {
 
 pub fn Receipts.get(self, reference: Reference) -> Receipt? { @kept.get(reference) }
 
-pub fn Receipts.add(edit self, reference: Reference, change: Change, canceled: List<Appointment>) {
+pub fn Receipts.add(edit self, reference: Reference, change: Change, outcome: Outcome) {
   for oldest in @kept.all_with_key(it => it.number, @total - max_receipts).keys() {
     @kept.remove(oldest)
+  }
+
+  canceled: List<Appointment> = match outcome {
+    :day_off(appointments) => appointments
+    :done => []
   }
 
   @kept.insert(reference, Receipt { number: @total, change, canceled })
@@ -59,7 +69,7 @@ expect not is_reference(each("", "c_1", "a.b", "hẹn")) and not is_reference("a
 
 test "just the last 10,000 references are kept" {
   var receipts = Receipts()
-  for at in 0..25_000 { receipts.add("n{at}", :off(8, at), []) }
+  for at in 0..25_000 { receipts.add("n{at}", :off(8, at), :day_off([])) }
   for at in 0..25_000 {
     expect receipts.get("n{at}")?.change == if at < 15_000 { none } else { Change.off(8, at) }
   }

@@ -8,13 +8,12 @@ import server/rules
 import server/saved_state
 import ./applying { apply_once }
 import ./changes { Change, Outcome }
-import ./clips
 import ./commands { Command }
-import ./local_time
+import ./desk_text
+import ./local_time { Minute }
 import ./receipts { Reference }
 import ./refusal { Refusal }
-import ./replies { Speech }
-import ./schedule { Appointment, Listed }
+import ./replies
 import ./state { database }
 
 const max_line_size = 4096
@@ -93,84 +92,30 @@ fn run(command: Command) -> Text {
     command is :change(asked, given) and identical(saved, asked) and reference == given
   }
 
-  claim if succeeds and command is :change(_, _) { save returned _ }
-
-  // The reply to OFF lists what was saved as canceled, and nothing else.
-  claim if succeeds and command is :change(:off(_, _), _) {
-    last save returned :day_off(canceled)
-      and last listing(shown) returned reply
+  // A change's reply is made from its line, and from what was saved.
+  claim if succeeds and command is :change(change, _) {
+    last save returned saved
+      and last desk_text.confirmation(asked, outcome) returned reply
+      and identical(asked, change)
+      and outcome == saved
       and result == reply
-      and shown.size == canceled.size
-      and every at in 0..shown.size {
-        shown[at].appointment == canceled[at] and shown[at].is_canceled
-      }
-  }
-
-  // The reply to any other change depends only on its line, so a repeat gets the same one.
-  claim if succeeds and command is :change(change, _) and change is not :off(_, _) {
-    is_partial = change is :set_speaker(_, speaker) and not speaker.is_complete()
-    result == if is_partial { "OK partial" } else { "OK" }
   }
 
   match command {
-    :change(change, reference) => {
-      match (change, save(change, reference)) {
-        (_, :day_off(canceled)) =>
-          listing(canceled.map(it => Listed { appointment: it, is_canceled: true }))
-        (:set_speaker(_, speaker), :done) if not speaker.is_complete() => "OK partial"
-        (_, :done) => "OK"
-      }
-    }
-    :list(therapist, midnight) => listing(database.state().schedule.list_day(therapist, midnight))
+    :change(change, reference) => desk_text.confirmation(change, save(change, reference))
+    :list(therapist, midnight) =>
+      desk_text.listing(database.state().schedule.list_day(therapist, midnight))
     :hear(therapist, :sentence(question)) => {
-      preview(
-        replies.speech_for(database.state(), therapist, question, local_time.minute_of(Clock.now()))
-      )
+      desk_text.preview(replies.speech_for(database.state(), therapist, question, this_minute()))
     }
     :hear(therapist, :part(marker)) => {
-      preview_reading(
-        replies.rest_of_reading(
-          database.state(),
-          therapist,
-          marker,
-          local_time.minute_of(Clock.now()),
-        )
-      )
+      parts = replies.rest_of_reading(database.state(), therapist, marker, this_minute())
+      desk_text.preview_reading(parts)
     }
   }
 }
 
-fn preview(reply: Speech) -> Text {
-  match reply {
-    :say(sentence) => "OK {clips.transcript(sentence)}"
-    :cannot_say => "ERR cannot_say"
-    :no_speaker => "ERR no_speaker"
-  }
-}
-
-fn preview_reading(parts: [Speech]) -> Text {
-  var lines = "OK {parts.size}"
-  for reply in parts {
-    match reply {
-      :say(sentence) => lines.add("\n{clips.transcript(sentence)}")
-      :cannot_say => lines.add("\nbeep")
-      :no_speaker => return preview(reply)
-    }
-  }
-
-  lines
-}
-
-fn listing(day: [Listed]) -> Text {
-  var reply = "OK {day.size}"
-  for listed in day {
-    Appointment { start, length, room } = listed.appointment
-    status = if listed.is_canceled { "canceled" } else { "booked" }
-    reply.add("\n{local_time.clock_text(start)} {length} {room} {status}")
-  }
-
-  reply
-}
+fn this_minute() -> Minute { local_time.minute_of(Clock.now()) }
 
 // Returns once the change is on disk. Nothing is kept of one that's refused.
 fn save(change: Change, reference: Reference?) -> Outcome {

@@ -89,25 +89,28 @@ pub fn parse(line: [u8]) -> Command fails Refusal {
     }
   }
 
-  if line.words().first() == "REF" { return parse_with_reference(line.words().list()) }
+  words = line.words().list()
+  if words is ["REF", reference, ..] {
+    change = parse_change(as_text(words[2..]))  // Its `unknown` comes before a bad reference.
+    return :change(change, parse_reference(reference))
+  }
 
-  text = line.utf8() else fail :unknown
-  words = text.words().list()
-  match words {
+  match as_text(words) {
     ["LIST", who, date] =>
       :list(parse_therapist(who), local_time.parse_date(date) else fail :invalid)
     ["HEAR", who, button] =>
       :hear(parse_therapist(who), Request.from_button(parse_number(button)) else fail :invalid)
-    else => :change(parse_change(words), none)
+    others => :change(parse_change(others), none)
   }
 }
 
-// The change is read first, since `unknown` comes before a bad reference's `invalid`. The words are
-// bytes, since a reference that isn't UTF-8 is `invalid` too.
-fn parse_with_reference(words: [[u8]]) -> Command fails Refusal {
-  [_, reference, ..] = words else fail :unknown
-  change = parse_change(words[2..].map(word => word.utf8() else fail Refusal.unknown))
-  :change(change, Reference.of(reference.utf8() else fail :invalid) else fail :invalid)
+// A line is split while it's still bytes, since a reference that isn't UTF-8 is only `invalid`.
+fn as_text(words: [[u8]]) -> List<Str> fails Refusal {
+  words.map(word => word.utf8() else fail Refusal.unknown)
+}
+
+fn parse_reference(word: [u8]) -> Reference fails Refusal {
+  Reference.of(word.utf8() else fail :invalid) else fail :invalid
 }
 
 fn parse_change(words: [Str]) -> Change fails Refusal {

@@ -51,6 +51,8 @@ pub spec fn Receipts.are_all_recent(self) -> Bool {
 pub fn Receipts.get(self, reference: Reference) -> Receipt? { @kept.get(reference) }
 
 pub fn Receipts.add(edit self, reference: Reference, change: Change, outcome: Outcome) {
+  // At most one receipt has that number, but the proofs of `State.rules` aren't told that numbers
+  // are unique. So this is a loop, which leaves none either way.
   for oldest in @kept.all_with_key(it => it.number, @total - max_receipts).keys() {
     @kept.remove(oldest)
   }

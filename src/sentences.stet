@@ -5,7 +5,7 @@ import ./clips { Clip, only_essential }
 import ./hearing { Ear, hear, Heard, listen, understand }
 import ./numbers { Sayable }
 import ./schedule { Room }
-import ./style { Style }
+import ./style { Diction, Style }
 import ./times { Time, Wait }
 
 // What a therapist is to be told.
@@ -46,32 +46,22 @@ pub fn say(answer: Answer, style: Style, has_half: Bool) -> List<Clip> {
   claim hear(result) == meaning(answer)
   claim if style is :briefest { result.size <= 21 and only_essential(result, has_half) }
 
-  // This function is too large for `differ_only_by_half` to look inside, so it shows its pieces.
-  claim result == match answer {
-    :next(start, room) => say_next(start, room, style, has_half)
-    :go_to(start, room) => say_go_to(start, room, style, has_half)
-    :rest(wait, start, room) =>
-      say_rest(wait, style, has_half) + say_next(start, room, style, has_half)
-    :busy(end, room) => say_busy(end, room, style, has_half)
+  // Each piece is called in just one place. A second call of one would make this function too large
+  // for the prover to look inside, which `differ_only_by_half` needs.
+  diction = Diction { style, has_half }
+  var clips = List<Clip>()
+  if answer is :rest(wait, _, _) { clips = say_rest(wait, diction) }
+  clips += match answer {
+    :next(start, room) | :rest(_, start, room) => say_next(start, room, diction)
+    :go_to(start, room) => say_go_to(start, room, diction)
+    :busy(end, room) => say_busy(end, room, diction)
     :free => [Clip.no_appointment]
-    :summary(count, is_tomorrow, end) =>
-      say_count(count, is_tomorrow, style) + say_end(end, style, has_half)
-    :upcoming(start, room, end) =>
-      say_upcoming(start, room, style, has_half) + say_end(end, style, has_half)
+    :summary(count, is_tomorrow, _) => say_count(count, is_tomorrow, style)
+    :upcoming(start, room, _) => say_upcoming(start, room, diction)
   }
 
-  match answer {
-    :next(start, room) => say_next(start, room, style, has_half)
-    :go_to(start, room) => say_go_to(start, room, style, has_half)
-    :rest(wait, start, room) =>
-      say_rest(wait, style, has_half) + say_next(start, room, style, has_half)
-    :busy(end, room) => say_busy(end, room, style, has_half)
-    :free => [:no_appointment]
-    :summary(count, is_tomorrow, end) =>
-      say_count(count, is_tomorrow, style) + say_end(end, style, has_half)
-    :upcoming(start, room, end) =>
-      say_upcoming(start, room, style, has_half) + say_end(end, style, has_half)
-  }
+  if answer is :summary(_, _, end) | :upcoming(_, _, end) { clips += say_end(end, diction) }
+  clips
 }
 
 // Whether the answer has a time or a wait that the shorter styles can say with "rưỡi".
@@ -108,7 +98,7 @@ pub proof fn differ_only_by_half(answer: Answer, style: Style) {
   }
 }
 
-fn say_next(start: Time, room: Room, style: Style, has_half: Bool) -> List<Clip> {
+fn say_next(start: Time, room: Room, diction: Diction) -> List<Clip> {
   claim every ear: Ear {
     heard = understand(ear)
     if heard.start is none and heard.room is none {
@@ -116,9 +106,11 @@ fn say_next(start: Time, room: Room, style: Style, has_half: Bool) -> List<Clip>
     }
   }
 
-  claim if style is :briefest { result.size <= 13 and only_essential(result, has_half) }
+  claim if diction.style is :briefest {
+    result.size <= 13 and only_essential(result, diction.has_half)
+  }
 
-  var clips: List<Clip> = match style {
+  var clips: List<Clip> = match diction.style {
     :full => [:next_appointment, :yours_is, :at_time]
     :short => [:next_appointment, :at_time]
     :briefest => [:appointment]
@@ -128,71 +120,77 @@ fn say_next(start: Time, room: Room, style: Style, has_half: Bool) -> List<Clip>
     listen(ear, clips) == Ear { heard: understand(ear), lead: clips.last() }
   }
 
-  clips += times.say_time(start, style, has_half)
+  clips += times.say_time(start, diction)
   prove every ear: Ear {
     heard = understand(ear)
     if heard.start is none { understand(listen(ear, clips)) == Heard { ..heard, start } }
   }
 
-  if style is :full { clips.push(:in_place) }
+  if diction.style is :full { clips.push(:in_place) }
   prove every ear: Ear {
     heard = understand(ear)
     if heard.start is none { understand(listen(ear, clips)) == Heard { ..heard, start } }
   }
 
-  clips + say_room(room, style)
+  clips + say_room(room, diction.style)
 }
 
-fn say_go_to(start: Time, room: Room, style: Style, has_half: Bool) -> List<Clip> {
+fn say_go_to(start: Time, room: Room, diction: Diction) -> List<Clip> {
   claim hear(result) == Heard { start, room }
-  claim if style is :briefest { result.size <= 13 and only_essential(result, has_half) }
+  claim if diction.style is :briefest {
+    result.size <= 13 and only_essential(result, diction.has_half)
+  }
 
-  var clips: List<Clip> = match style {
+  var clips: List<Clip> = match diction.style {
     :full => [:please, :you, :to]
     :short => [:to]
     :briefest => []
   }
 
   prove hear(clips) == Heard {}
-  clips += say_room(room, style)
+  clips += say_room(room, diction.style)
   clips.push(:at_time)  // Without a word between them, the room and the hour would run together.
   prove listen(Ear {}, clips) == Ear { heard: Heard { room }, lead: :at_time }
-  clips + times.say_time(start, style, has_half)
+  clips + times.say_time(start, diction)
 }
 
-fn say_rest(wait: Wait, style: Style, has_half: Bool) -> List<Clip> {
+fn say_rest(wait: Wait, diction: Diction) -> List<Clip> {
   claim hear(result) == Heard { wait }
-  claim if style is :briefest { result.size <= 8 and only_essential(result, has_half) }
+  claim if diction.style is :briefest {
+    result.size <= 8 and only_essential(result, diction.has_half)
+  }
 
-  var clips: List<Clip> = match style {
+  var clips: List<Clip> = match diction.style {
     :full => [:you, :remaining, :resting]
     :short => [:remaining, :resting]
     :briefest => [:remaining]
   }
 
   prove listen(Ear {}, clips) == Ear { lead: clips.last() }
-  clips += times.say_wait(wait, style, has_half)
+  clips += times.say_wait(wait, diction)
   clips.push(:more)
   clips
 }
 
-fn say_busy(end: Time, room: Room, style: Style, has_half: Bool) -> List<Clip> {
+fn say_busy(end: Time, room: Room, diction: Diction) -> List<Clip> {
   claim hear(result) == Heard { end, room, is_busy: true }
-  claim if style is :briefest { result.size <= 14 and only_essential(result, has_half) }
+  claim if diction.style is :briefest {
+    result.size <= 14 and only_essential(result, diction.has_half)
+  }
 
-  var clips: List<Clip> = match style {
+  var clips: List<Clip> = match diction.style {
     :full => [:you, :busy, :in_place]
     :short => [:busy, :in_place]
     :briefest => [:busy]
   }
 
   prove hear(clips) == Heard { is_busy: true }
-  clips += say_room(room, style)
+  clips += say_room(room, diction.style)
   clips.push(:to)
 
   // After "đến", the time is heard as an end.
   prove listen(Ear {}, clips) == Ear { heard: Heard { room, is_busy: true }, lead: :to }
-  clips + times.say_time(end, style, has_half)
+  clips + times.say_time(end, diction)
 }
 
 fn say_count(count: Sayable, is_tomorrow: Bool, style: Style) -> List<Clip> {
@@ -214,30 +212,34 @@ fn say_count(count: Sayable, is_tomorrow: Bool, style: Style) -> List<Clip> {
   clips
 }
 
-fn say_upcoming(start: Time, room: Room, style: Style, has_half: Bool) -> List<Clip> {
+fn say_upcoming(start: Time, room: Room, diction: Diction) -> List<Clip> {
   claim hear(result) == Heard { start, room }
-  claim if style is :briefest { result.size <= 13 and only_essential(result, has_half) }
+  claim if diction.style is :briefest {
+    result.size <= 13 and only_essential(result, diction.has_half)
+  }
 
   var clips: List<Clip> = [:appointment]
-  if style is not :briefest { clips.push(:at_time) }
+  if diction.style is not :briefest { clips.push(:at_time) }
   prove listen(Ear {}, clips) == Ear { lead: clips.last() }
-  clips += times.say_time(start, style, has_half)
+  clips += times.say_time(start, diction)
   prove hear(clips) == Heard { start }
-  if style is :full { clips.push(:in_place) }
+  if diction.style is :full { clips.push(:in_place) }
   prove hear(clips) == Heard { start }
-  clips + say_room(room, style)
+  clips + say_room(room, diction.style)
 }
 
-fn say_end(end: Time?, style: Style, has_half: Bool) -> List<Clip> {
+fn say_end(end: Time?, diction: Diction) -> List<Clip> {
   claim every ear: Ear {
     heard = understand(ear)
     if heard.end is none { understand(listen(ear, result)) == Heard { ..heard, end } }
   }
 
-  claim if style is :briefest { result.size <= 8 and only_essential(result, has_half) }
+  claim if diction.style is :briefest {
+    result.size <= 8 and only_essential(result, diction.has_half)
+  }
 
   time = end else return []
-  [Clip.to] + times.say_time(time, style, has_half)
+  [Clip.to] + times.say_time(time, diction)
 }
 
 fn say_room(room: Room, style: Style) -> List<Clip> {

@@ -1,11 +1,11 @@
 import ./clips { transcript }
 
 fn time_words(hour: Int, minute: Int, style: Style = :short, has_half: Bool = true) -> Text {
-  transcript(say_time(hour * 60 + minute, style, has_half))
+  transcript(say_time(hour * 60 + minute, Diction { style, has_half }))
 }
 
 fn wait_words(wait: Wait, style: Style, has_half: Bool = true) -> Text {
-  transcript(say_wait(wait, style, has_half))
+  transcript(say_wait(wait, Diction { style, has_half }))
 }
 
 expect time_words(14, 45, :full) == "hai giờ bốn mươi lăm phút chiều nay"

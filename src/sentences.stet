@@ -151,7 +151,11 @@ fn say_go_to(start: Time, room: Room, diction: Diction) -> List<Clip> {
   clips += say_room(room, diction.style)
   clips.push(:at_time)  // Without a word between them, the room and the hour would run together.
   prove listen(Ear {}, clips) == Ear { heard: Heard { room }, lead: :at_time }
-  clips + times.say_time(start, diction)
+  time = times.say_time(start, diction)
+
+  // Without this step, the proof takes about a minute.
+  prove listen(Ear {}, clips + time) == Ear { heard: Heard { room }, lead: :at_time, details: time }
+  clips + time
 }
 
 fn say_rest(wait: Wait, diction: Diction) -> List<Clip> {
@@ -248,5 +252,14 @@ fn say_room(room: Room, style: Style) -> List<Clip> {
     if heard.room is none { understand(listen(ear, result)) == Heard { ..heard, room } }
   }
 
-  [Clip.room] + numbers.say(room, style.numbers)
+  number = numbers.say(room, style.numbers)
+
+  // Without these steps, the proof needs the longer search.
+  prove hearing.only_details(number) and not number.is_empty()
+  prove every ear: Ear {
+    listen(ear, [Clip.room] + number)
+      == Ear { heard: understand(ear), lead: :room, details: number }
+  }
+
+  [Clip.room] + number
 }

@@ -17,6 +17,8 @@ pub fn minute_of(moment: Moment) -> Minute {
 // The first minute of the day that this one is in.
 pub fn midnight_of(minute: Int) -> Int { minute - minute.floor_mod(minutes_per_day) }
 
+// The claims' own twin of `midnight_of`. It has to stay apart, or one slip would change both the
+// code and what it's checked against.
 pub spec fn start_of_day(now: Int) -> Int { now - now.floor_mod(24 * 60) }
 
 // The minute that a date and a time name, if they're written as 2027-03-01 and 14:30 are.

@@ -80,9 +80,10 @@ pub fn answer(schedule: Schedule, therapist: Therapist, question: Question, now:
   midnight = midnight_of(now)
   appointments = schedule.during(therapist, now, midnight + 2 * minutes_per_day)
   if appointments.first_where(it => it.start <= now) is some(current) {
-    may_be_late = current.start < now < current.start + late_minutes
+    // In its very first minute, button 1 still announces it as the next one.
+    is_just_past_start = current.start < now < current.start + late_minutes
     has_none_to_start = appointments.all(it => it.start < now)
-    if question is not :next or may_be_late or has_none_to_start {
+    if question is not :next or is_just_past_start or has_none_to_start {
       return :busy(current.end() - midnight, current.room)
     }
   }

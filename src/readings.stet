@@ -35,7 +35,7 @@ pub fn place_of(marker: Marker) -> Place {
 // The part that a press with this marker gets.
 pub fn part(schedule: Schedule, therapist: Therapist, marker: Marker, now: Minute) -> Part {
   spec button_two = questions.answer(schedule, therapist, :room, now)
-  spec is_cut_short = may_be_late(schedule, therapist, now)
+  spec is_cut_short = is_in_first_15_minutes(schedule, therapist, now)
   claim if is_cut_short { result == Part { answer: button_two } }
   claim if not is_cut_short and marker != 0 {
     is_part_at(result, place_of(marker), schedule, therapist, now)
@@ -116,7 +116,7 @@ fn still_to_start(
 }
 
 // Whether one of the therapist's appointments is under way, and in its first 15 minutes.
-pub spec fn may_be_late(schedule: Schedule, who: Therapist, now: Int) -> Bool {
+pub spec fn is_in_first_15_minutes(schedule: Schedule, who: Therapist, now: Int) -> Bool {
   any it: Appointment {
     schedule.stands(who, it) and it.overlaps(now, now + 1) and now - it.start <= 14
   }

@@ -9,7 +9,7 @@ import ./clips { Clip }
 import ./hearing { hear, Heard }
 import ./local_time { Minute, start_of_day }
 import ./questions { Question }
-import ./readings { lists_day, Marker, may_be_late }
+import ./readings { lists_day, Marker, is_in_first_15_minutes }
 import ./requests { Request }
 import ./schedule { Appointment, Schedule, Therapist }
 import ./sentences { Answer, meaning }
@@ -131,7 +131,7 @@ fn reply_in_reading(state: State, therapist: Therapist, marker: Marker, now: Min
   }
 
   // In an appointment's first 15 minutes, I get what button 2 gets, and the reading ends.
-  claim if may_be_late(state.schedule, therapist, now) {
+  claim if is_in_first_15_minutes(state.schedule, therapist, now) {
     result == Reply { speech: speech_for(state, therapist, :room, now), next: 0 }
   }
 

@@ -8,7 +8,7 @@ import ./schedule { Room }
 import ./style { Diction, Style }
 import ./times { Time, Wait }
 
-// What a therapist is to be told.
+// The facts that a therapist is to be told. replies.stet sets this beside Part, Speech and Reply.
 pub type Answer =
   | next(start: Time, room: Room)
   | go_to(start: Time, room: Room)

@@ -1,7 +1,7 @@
 // Proves that a reading which is heard to its end misses nothing and repeats nothing, whatever the
 // desk does between its presses. Nothing here runs.
 import ./local_time { Minute, start_of_day }
-import ./readings { is_to_come, Marker, may_be_late, Part, place_of }
+import ./readings { is_to_come, Marker, is_in_first_15_minutes, Part, place_of }
 import ./schedule { Appointment, Schedule, Therapist }
 
 // One press of button 4, with the schedule and the clock as they were then, and what it got.
@@ -71,7 +71,7 @@ spec fn is_owed(it: Appointment, steps: [Step], who: Therapist) -> Bool {
   steps.size > 0 and is_on_day_read(it, steps[0], who) and every step in steps {
     step.schedule.stands(who, it)
       and steps[0].now <= step.now < it.start
-      and not may_be_late(step.schedule, who, step.now)
+      and not is_in_first_15_minutes(step.schedule, who, step.now)
   }
 }
 
@@ -96,7 +96,7 @@ proof fn is_told_or_ahead(steps: [Step], who: Therapist, it: Appointment, at: Si
 }
 
 proof fn never_skips(step: Step, who: Therapist, it: Appointment) {
-  require step.is_served(who) and not may_be_late(step.schedule, who, step.now)
+  require step.is_served(who) and not is_in_first_15_minutes(step.schedule, who, step.now)
   require is_to_come(step.schedule, who, it, start_of_day(it.start), step.now)
   require is_ahead(it, step.marker) or (step.marker == 0 and is_on_day_read(it, step, who))
   claim step.start_told() == it.start or is_ahead(it, step.part.next)

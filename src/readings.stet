@@ -2,9 +2,9 @@
 // nothing of a reading. Its place is in the marker, which the speaker sends back.
 must only panic explicitly
 
-import ./questions { late_minutes }
 import ./local_time { midnight_of, Minute, minutes_per_day, start_of_day }
 import ./numbers { Sayable }
+import ./questions { late_minutes }
 import ./schedule { Appointment, is_in_order, Schedule, Therapist }
 import ./sentences { Answer }
 import ./times { Time }

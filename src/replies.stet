@@ -9,7 +9,7 @@ import ./clips { Clip }
 import ./hearing { hear, Heard }
 import ./local_time { Minute, start_of_day }
 import ./questions { Question }
-import ./readings { lists_day, Marker, is_in_first_15_minutes }
+import ./readings { is_in_first_15_minutes, lists_day, Marker }
 import ./requests { Request }
 import ./schedule { Appointment, Schedule, Therapist }
 import ./sentences { Answer, meaning }

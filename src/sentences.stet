@@ -194,7 +194,12 @@ fn say_busy(end: Time, room: Room, diction: Diction) -> List<Clip> {
 
   // After "đến", the time is heard as an end.
   prove listen(Ear {}, clips) == Ear { heard: Heard { room, is_busy: true }, lead: :to }
-  clips + times.say_time(end, diction)
+  time = times.say_time(end, diction)
+
+  // Without this step, the proof can take most of a minute.
+  prove listen(Ear {}, clips + time)
+    == Ear { heard: Heard { room, is_busy: true }, lead: :to, details: time }
+  clips + time
 }
 
 fn say_count(count: Sayable, is_tomorrow: Bool, style: Style) -> List<Clip> {

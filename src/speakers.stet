@@ -73,7 +73,7 @@ pub proof fn half_is_replaced_only_at_need(speaker: Speaker, answer: Answer) {
   // Each style either stays the same or needs "rưỡi", and the shorter two need it alike.
   sentences.differ_only_by_half(answer, :full)
   sentences.differ_only_by_half(answer, :short)
-  sentences.differ_only_by_half(answer, :briefest)
+  sentences.differ_only_by_half(answer, :briefest)  // The prover can do without this one.
 }
 
 // Returns true if this speaker is sure to have a phrasing for every answer.

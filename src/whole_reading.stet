@@ -1,7 +1,7 @@
 // Proves that a reading which is heard to its end misses nothing and repeats nothing, whatever the
 // desk does between its presses. Nothing here runs.
 import ./local_time { Minute, start_of_day }
-import ./readings { is_to_come, Marker, is_in_first_15_minutes, Part, place_of }
+import ./readings { is_in_first_15_minutes, is_to_come, Marker, Part, place_of }
 import ./schedule { Appointment, Schedule, Therapist }
 
 // One press of button 4, with the schedule and the clock as they were then, and what it got.

@@ -49,9 +49,7 @@ pub fn say(answer: Answer, style: Style, has_half: Bool) -> List<Clip> {
   // Each piece is called in just one place. A second call of one would make this function too large
   // for the prover to look inside, which `differ_only_by_half` needs.
   diction = Diction { style, has_half }
-  var clips = List<Clip>()
-  if answer is :rest(wait, _, _) { clips = say_rest(wait, diction) }
-  clips += match answer {
+  var clips = match answer {
     :next(start, room) | :rest(_, start, room) => say_next(start, room, diction)
     :go_to(start, room) => say_go_to(start, room, diction)
     :busy(end, room) => say_busy(end, room, diction)
@@ -60,6 +58,7 @@ pub fn say(answer: Answer, style: Style, has_half: Bool) -> List<Clip> {
     :upcoming(start, room, _) => say_upcoming(start, room, diction)
   }
 
+  if answer is :rest(wait, _, _) { return say_rest(wait, diction) + clips }
   if answer is :summary(_, _, end) | :upcoming(_, _, end) { clips += say_end(end, diction) }
   clips
 }

@@ -27,7 +27,3 @@ None.
 - Two therapists may be booked into one room at once, since a room may have several beds.
 - A booking that takes the place of a canceled one, for the same therapist and minute, needs no room in the schedule, and doesn't count as forgetting it (rule 12).
 - A repeat's values are compared by what they mean, so `07` is `7`, and the clips `21-41,0-20` are `0-41`.
-- "Next" looks to the end of tomorrow.
-- The desk enters each speaker's clips, so whoever changes them has to tell the desk. A therapist has one speaker, and registering another replaces it.
-- A command with too few or too many values gets `ERR unknown`, also after `REF`.
-- Anyone who can reach the UDP port can hear any therapist's times and rooms.
